@@ -1,0 +1,17 @@
+# Notes
+
+## Open questions about the spec
+- **Does a feature that lost still knock out weaker ones?** Here it does. If A beats B and B beats C,
+  only A survives, even when A and C don't touch. Letting C back in would make its fate depend on a
+  chain of features of any length, and an endless world has no end of the chain to start from.
+- **Do features of different layers compete?** Here they don't. An earlier layer can't know of a later
+  one, so the later layer's generator reads the earlier one and keeps out of its way.
+- **How many dimensions?** Two, with whole-number coordinates and square chunks.
+
+## Rules that must always hold
+1. An area is the same whatever was visited or released before it.
+2. Every feature belongs to exactly one chunk, so none is doubled or lost at a seam.
+3. All chunks agree on which of two overlapping features survives, and they never both do.
+4. Reading beyond a declared distance is always an error, even if that ground happens to be loaded.
+5. A chunk's seed depends only on the world's seed, its layer's name and its position.
+6. The chunks in memory are exactly those that some viewer still needs.

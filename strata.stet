@@ -1,0 +1,4 @@
+// Generates endless worlds chunk by chunk, in layers, so that the order of exploration never
+// changes the result.
+
+pub module
