@@ -2,3 +2,10 @@
 // changes the result.
 
 pub module
+
+import ./core/geometry
+
+pub type Point = geometry.Point
+pub type Area = geometry.Area
+pub type ChunkSize = geometry.ChunkSize
+pub type Distance = geometry.Distance

@@ -1,0 +1,114 @@
+// Points, areas, and how the plane is cut into chunks.
+
+// These limits leave room to add a distance, a reach and a chunk's size to any coordinate inside
+// the edge, and still fit in an Int.
+pub const edge = 1 << 61
+pub const max_length = 1 << 60
+
+pub type ChunkSize = Int where 1 <= it <= max_length
+pub type Distance = Int where 0 <= it <= max_length
+
+// One tile's place in the world. x grows to the right, and y grows downward.
+pub data Point { x: Int, y: Int }
+
+// A rectangle of at least one tile. It includes all four of its bounds.
+pub data Area { left: Int, top: Int, right: Int, bottom: Int } where left <= right, top <= bottom
+
+pub fn Area.new(left: Int, top: Int, width: Int, height: Int) -> Area {
+  require width >= 1, height >= 1
+
+  Area { left, top, right: left + (width - 1), bottom: top + (height - 1) }
+}
+
+// Returns the square that extends this far from its center in each direction.
+pub fn Area.around(center: Point, distance: Distance) -> Area {
+  Area.between(center, center).grown(distance)
+}
+
+// Returns the smallest area that has both points.
+pub fn Area.between(a: Point, b: Point) -> Area {
+  Area { left: min(a.x, b.x), top: min(a.y, b.y), right: max(a.x, b.x), bottom: max(a.y, b.y) }
+}
+
+pub fn Area.width(self) -> Int { @right - @left + 1 }
+pub fn Area.height(self) -> Int { @bottom - @top + 1 }
+
+pub fn Area.has(self, point: Point) -> Bool {
+  @left <= point.x <= @right and @top <= point.y <= @bottom
+}
+
+pub fn Area.covers(self, other: Area) -> Bool {
+  claim result == every point: Point {
+    if other.has(point) { @has(point) }
+  }
+
+  @has(Point { x: other.left, y: other.top }) and @has(Point { x: other.right, y: other.bottom })
+}
+
+// Whether the two areas share a tile.
+pub fn Area.overlaps(self, other: Area) -> Bool {
+  claim result == any point: Point { @has(point) and other.has(point) }
+
+  spec corner = Point { x: max(@left, other.left), y: max(@top, other.top) }
+  prove @has(corner) and other.has(corner)
+    or @right < other.left
+    or other.right < @left
+    or @bottom < other.top
+    or other.bottom < @top
+
+  @left <= other.right and other.left <= @right and @top <= other.bottom and other.top <= @bottom
+}
+
+// Returns the area with a margin added on every side.
+pub fn Area.grown(self, margin: Distance) -> Area {
+  Area {
+    left: @left - margin,
+    top: @top - margin,
+    right: @right + margin,
+    bottom: @bottom + margin,
+  }
+}
+
+// Visits each point, row by row from the top left.
+pub fn Area.each<E>(self, visit: fn(Point) fails E) fails E {
+  for y in @top..=@bottom {
+    for x in @left..=@right { visit(Point { x, y }) }
+  }
+}
+
+// A chunk's position counts chunks and not tiles, so the chunk to the right of (0, 0) is (1, 0).
+// This returns the position of the one chunk that has a point.
+pub fn chunk_of(point: Point, size: ChunkSize) -> Point {
+  claim every chunk: Point { is_in_chunk(point, chunk, size) == (chunk == result) }
+
+  Point { x: point.x.floor_div(size), y: point.y.floor_div(size) }
+}
+
+// Returns the positions of the chunks that an area touches.
+pub fn chunks_under(area: Area, size: ChunkSize) -> Area {
+  claim every point: Point {
+    if area.has(point) { result.has(chunk_of(point, size)) }
+  }
+
+  Area.between(
+    chunk_of(Point { x: area.left, y: area.top }, size),
+    chunk_of(Point { x: area.right, y: area.bottom }, size),
+  )
+}
+
+// Returns the tiles of the chunks at these positions.
+pub fn ground_of(chunks: Area, size: ChunkSize) -> Area {
+  claim every point: Point { result.has(point) == chunks.has(chunk_of(point, size)) }
+
+  Area {
+    left: chunks.left * size,
+    top: chunks.top * size,
+    right: chunks.right * size + (size - 1),
+    bottom: chunks.bottom * size + (size - 1),
+  }
+}
+
+pub spec fn is_in_chunk(point: Point, chunk: Point, size: Int) -> Bool {
+  chunk.x * size <= point.x < (chunk.x + 1) * size
+    and chunk.y * size <= point.y < (chunk.y + 1) * size
+}
