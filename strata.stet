@@ -3,9 +3,13 @@
 
 pub module
 
+import ./core/chunk as chunks
 import ./core/geometry
+import ./core/grid
 
 pub type Point = geometry.Point
 pub type Area = geometry.Area
 pub type ChunkSize = geometry.ChunkSize
 pub type Distance = geometry.Distance
+pub type Grid<T: Owned> = grid.Grid<T>
+pub type Chunk = chunks.Chunk
