@@ -4,8 +4,10 @@
 pub module
 
 import ./core/chunk as chunks
+import ./core/features
 import ./core/geometry
 import ./core/grid
+import ./core/problem
 
 pub type Point = geometry.Point
 pub type Area = geometry.Area
@@ -13,3 +15,7 @@ pub type ChunkSize = geometry.ChunkSize
 pub type Distance = geometry.Distance
 pub type Grid<T: Owned> = grid.Grid<T>
 pub type Chunk = chunks.Chunk
+pub type Feature<Thing: Owned> = features.Feature<Thing>
+pub type FeatureId = features.FeatureId
+pub type Placed<Thing: Owned> = features.Placed<Thing>
+pub type Problem = problem.Problem

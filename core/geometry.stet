@@ -14,6 +14,14 @@ pub data Point { x: Int, y: Int }
 // A rectangle of at least one tile. It includes all four of its bounds.
 pub data Area { left: Int, top: Int, right: Int, bottom: Int } where left <= right, top <= bottom
 
+Point is Shown {
+  fn text(self) -> Text { "({@x}, {@y})" }
+}
+
+Area is Shown {
+  fn text(self) -> Text { "({@left}, {@top}) to ({@right}, {@bottom})" }
+}
+
 pub fn Area.new(left: Int, top: Int, width: Int, height: Int) -> Area {
   require width >= 1, height >= 1
 

@@ -1,0 +1,88 @@
+// Features, such as villages and roads, and the rule that gives each to one chunk.
+
+import ./chunk { Chunk, mix_in }
+import ./geometry { Area, Distance, Point }
+import ./problem { Problem }
+
+// What a generator proposes. It belongs to the chunk that has its anchor, and its area may stick
+// out of that chunk by as much as the layer's reach.
+pub data Feature<Thing: Owned> { anchor: Point, area: Area, priority: Int = 0, thing: Thing }
+
+// Tells a feature from all others of its layer. It's made of the position of the owning chunk, and
+// the feature's index in the list that its generator returned.
+pub data FeatureId { owner: Point, index: Int }
+
+// A feature that its chunk has accepted. Every chunk that reads it sees the same id and seed.
+pub data Placed<Thing: Owned> {
+  id: FeatureId,
+  seed: u64,
+  anchor: Point,
+  area: Area,
+  priority: Int,
+  thing: Thing,
+}
+
+// Accepts all of a chunk's features, or fails at the first that the chunk has no right to.
+pub fn place<Thing: Owned>(
+  chunk: Chunk,
+  reach: Distance,
+  take features: List<Feature<Thing>>,
+) -> List<Placed<Thing>> fails Problem {
+  spec limit = chunk.area.grown(reach)
+
+  claim succeeds == every feature in old features {
+    chunk.area.has(feature.anchor) and limit.covers(feature.area)
+  }
+
+  claim if succeeds {
+    result.size == (old features).size and every index, placed in result {
+      placed.id == FeatureId { owner: chunk.position, index }
+        and placed.anchor == (old features)[index].anchor
+        and placed.area == (old features)[index].area
+        and placed.priority == (old features)[index].priority
+    }
+  }
+
+  allowed = chunk.area.grown(reach)
+  var accepted = List<Placed<Thing>>()
+  for index, feature in take features {
+    Feature { anchor, area, priority, thing } = take feature
+    if not chunk.area.has(anchor) { fail Problem.not_owner(anchor, chunk.area) }
+    if not allowed.covers(area) { fail Problem.beyond_reach(area, allowed) }
+    id = FeatureId { owner: chunk.position, index }
+    accepted.push(Placed {
+      id,
+      seed: mix_in(chunk.seed, u64(index)),
+      anchor,
+      area,
+      priority,
+      thing,
+    })
+  }
+
+  accepted
+}
+
+// One chunk's features. They're sorted by their left bounds, so that a search of a small area only
+// has to look at a narrow strip of a crowded chunk.
+pub type FeatureSet<Thing: Owned> { pub readonly all: List<Frozen<Placed<Thing>>>, widest: Int }
+  claim every i in 0..@all.size {
+    every j in 0..i { @all[j].area.left <= @all[i].area.left }
+  }
+
+  claim every feature in @all { feature.area.right - feature.area.left < @widest }
+
+pub fn FeatureSet.new(take features: List<Frozen<Placed<Thing>>>) -> FeatureSet<Thing> {
+  features.sort_by_int(feature => feature.area.left)
+  var widest = 0
+  for feature in features { widest = max(widest, feature.area.width()) }
+  FeatureSet { all: features, widest }
+}
+
+// Returns a run of the features that includes all those that overlap the area.
+pub fn FeatureSet.near(self, area: Area) -> [Frozen<Placed<Thing>>] {
+  from self
+
+  before_end = @all[..@all.partition_point(feature => feature.area.left <= area.right)]
+  before_end[before_end.partition_point(feature => feature.area.left + @widest <= area.left)..]
+}
