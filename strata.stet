@@ -7,7 +7,11 @@ import ./core/chunk as chunks
 import ./core/features
 import ./core/geometry
 import ./core/grid
+import ./core/layers
 import ./core/problem
+import ./core/view
+
+pub type Kind = layers.Kind
 
 pub type Point = geometry.Point
 pub type Area = geometry.Area
@@ -19,3 +23,7 @@ pub type Feature<Thing: Owned> = features.Feature<Thing>
 pub type FeatureId = features.FeatureId
 pub type Placed<Thing: Owned> = features.Placed<Thing>
 pub type Problem = problem.Problem
+pub type TileLayer = layers.TileLayer
+pub type FeatureLayer = layers.FeatureLayer
+pub type Read = layers.Read
+pub type View<Tile: Owned, Thing: Owned> = view.View<Tile, Thing>

@@ -1,0 +1,23 @@
+// How layers are named, and how far one is read.
+
+import ./geometry { Distance }
+
+// Names a layer that has one tile at each point, such as terrain.
+pub data TileLayer { name: Text }
+
+// Names a layer of features that each cover an area, such as villages.
+pub data FeatureLayer { name: Text }
+
+pub type Kind = tiles | features
+
+// Declares that a chunk or a viewer reads a layer, up to a distance beyond each side of its own
+// area.
+pub data Read { layer: Text, kind: Kind, distance: Distance }
+
+pub fn TileLayer.within(self, distance: Distance) -> Read {
+  Read { layer: @name, kind: :tiles, distance }
+}
+
+pub fn FeatureLayer.within(self, distance: Distance) -> Read {
+  Read { layer: @name, kind: :features, distance }
+}
