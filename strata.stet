@@ -10,6 +10,7 @@ import ./core/grid
 import ./core/layers
 import ./core/problem
 import ./core/view
+import ./core/world
 
 pub type Kind = layers.Kind
 
@@ -27,3 +28,7 @@ pub type TileLayer = layers.TileLayer
 pub type FeatureLayer = layers.FeatureLayer
 pub type Read = layers.Read
 pub type View<Tile: Owned, Thing: Owned> = view.View<Tile, Thing>
+pub type World<Tile: Owned, Thing: Owned> = world.World<Tile, Thing>
+pub type Viewer = world.Viewer
+pub type SetupError = problem.SetupError
+pub type LookError = problem.LookError

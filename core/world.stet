@@ -1,0 +1,174 @@
+// Keeps a world's layers, and makes the chunks that its viewers need.
+
+import ./chunk { Chunk, chunk_at, layer_seed }
+import ./features { Feature, FeatureSet, Placed, place }
+import ./geometry { Area, ChunkSize, Distance, Point }
+import ./grid { Grid }
+import ./layers { FeatureLayer, Kind, Read, TileLayer }
+import ./plan { Input, Outline, Plan, plan_for }
+import ./problem { LookError, Problem, SetupError }
+import ./view { Content, View, Window, view_of }
+
+pub type World<Tile: Owned, Thing: Owned> {
+  pub readonly seed: u64,
+  // How many chunks have been made so far, including those that were made again after a release.
+  pub readonly chunks_made: Int = 0,
+  // These two have an item for each stage, in the order that the stages were added.
+  outlines: List<Outline> = [],
+  stages: List<Stage<Tile, Thing>> = [],
+  viewers: Map<Viewer, Watch> = Map(),
+  viewers_added: Int = 0,
+}
+
+type Stage<Tile: Owned, Thing: Owned> {
+  layer: Text,
+  seed: u64,
+  job: Job<Tile, Thing>,
+  chunks: Map<Point, Frozen<Content<Tile, Thing>>> = Map(),
+}
+
+// Generators are stored functions, which can't use a port or keep any state. That's what leaves a
+// chunk with nothing to depend on but its seed, its position and its view.
+type Job<Tile: Owned, Thing: Owned> =
+  | fill(fn(Chunk, View<Tile, Thing>) -> Grid<Tile> fails Problem)
+  | propose(fn(Chunk, View<Tile, Thing>) -> List<Feature<Thing>> fails Problem)
+
+// Stands for a player, a camera or anything else that looks at a world. Use it only with the world
+// that it came from.
+pub type Viewer { number: Int }
+
+type Watch { inputs: List<Input> }
+
+pub fn World.new(seed: u64) -> World<Tile, Thing> { World { seed } }
+
+// Adds a layer of tiles, whose generator returns a grid of exactly its chunk's area.
+pub fn World.add_tiles(
+  edit self,
+  layer: TileLayer,
+  chunk_size: ChunkSize,
+  take generate: fn(Chunk, View<Tile, Thing>) -> Grid<Tile> fails Problem,
+  reads: [Read] = [],
+) fails SetupError {
+  @refuse_duplicate(layer.name)
+  @add_stage(layer.name, Outline { chunk_size, reach: 0, inputs: @inputs(reads) }, :fill(generate))
+}
+
+// Adds a layer of features, which may stick out of their own chunks by as much as the reach.
+pub fn World.add_features(
+  edit self,
+  layer: FeatureLayer,
+  chunk_size: ChunkSize,
+  take generate: fn(Chunk, View<Tile, Thing>) -> List<Feature<Thing>> fails Problem,
+  reads: [Read] = [],
+  reach: Distance = 0,
+) fails SetupError {
+  @refuse_duplicate(layer.name)
+  @add_stage(layer.name, Outline { chunk_size, reach, inputs: @inputs(reads) }, :propose(generate))
+}
+
+// Adds a viewer of some of the layers. It needs no chunks until it looks somewhere.
+pub fn World.add_viewer(edit self, reads: [Read]) -> Viewer fails SetupError {
+  viewer = Viewer { number: @viewers_added }
+  @viewers[viewer] = Watch { inputs: @inputs(reads) }
+  @viewers_added += 1
+  viewer
+}
+
+// Moves a viewer to an area, makes the chunks that are missing, and returns the view from there.
+pub fn World.look(edit self, viewer: Viewer, area: Area) -> View<Tile, Thing> fails LookError {
+  watch = @viewers.get(viewer) else fail LookError.unknown_viewer
+  plan = plan_for(@outlines, watch.inputs, area) else fail LookError.beyond_edge
+  @make_missing(plan)
+  @view(watch.inputs, area)
+}
+
+// Returns how many chunks are in memory.
+pub fn World.chunks_loaded(self) -> Int { @stages.sum(stage => stage.chunks.size) }
+
+// Two layers of one name would get the same seeds, and a read couldn't say which it meant.
+fn World.refuse_duplicate(self, name: Str) fails SetupError {
+  if @stages.any(stage => stage.layer == name) { fail :duplicate_layer(name) }
+}
+
+fn World.add_stage(edit self, layer: Str, take outline: Outline, take job: Job<Tile, Thing>) {
+  @outlines.push(outline)
+  @stages.push(Stage { layer, seed: layer_seed(@seed, layer), job })
+}
+
+// Only the layers that are already there can be found, so reads never form a cycle.
+fn World.inputs(self, reads: [Read]) -> List<Input> fails SetupError {
+  var inputs = List<Input>()
+  for wanted in reads {
+    stage = @stages.find_last_where(
+      each => each.layer == wanted.layer and each.kind() == wanted.kind
+    ) else fail :unknown_layer(wanted.layer)
+
+    if inputs.any(input => input.stage == stage) { fail :read_twice(wanted.layer) }
+    inputs.push(Input { stage, distance: wanted.distance })
+  }
+
+  inputs
+}
+
+fn Stage.kind(self) -> Kind {
+  match @job {
+    :fill(_) => :tiles
+    :propose(_) => :features
+  }
+}
+
+// The order is fixed by the plan, so the same chunk is the first to fail whatever was loaded
+// before.
+fn World.make_missing(edit self, plan: Plan) fails LookError {
+  for stage, blocks in plan {
+    for block in blocks {
+      block.each(position => {
+        if @stages[stage].chunks.has(position) { return }
+        content = @make(stage, position) catch problem {
+          fail LookError.chunk_failed(@stages[stage].layer, position, problem)
+        }
+
+        @stages[stage].chunks[position] = Frozen.of(content)
+        @chunks_made += 1
+      })
+    }
+  }
+}
+
+fn World.make(self, stage: Size, position: Point) -> Content<Tile, Thing> fails Problem {
+  outline = @outlines[stage]
+  chunk = chunk_at(position, outline.chunk_size, @stages[stage].seed)
+  earlier = @view(outline.inputs, chunk.area)
+  match @stages[stage].job {
+    :fill(generate) => {
+      grid = generate(chunk, earlier)
+      if grid.area != chunk.area { fail :wrong_area(grid.area, chunk.area) }
+      :tiles(grid)
+    }
+    :propose(generate) => {
+      placed = place(chunk, outline.reach, generate(chunk, earlier))
+      var shared = List<Frozen<Placed<Thing>>>()
+      for feature in take placed { shared.push(Frozen.of(feature)) }
+      :features(FeatureSet.new(shared))
+    }
+  }
+}
+
+fn World.view(self, inputs: [Input], area: Area) -> View<Tile, Thing> {
+  view_of(area, inputs.map(input => @window(input, area)))
+}
+
+fn World.window(self, input: Input, area: Area) -> Window<Tile, Thing> {
+  outline = @outlines[input.stage]
+  stage = @stages[input.stage]
+  Window {
+    layer: stage.layer,
+    kind: stage.kind(),
+    distance: input.distance,
+    chunk_size: outline.chunk_size,
+    reach: outline.reach,
+    chunks: Grid.new(outline.chunks_read(area, input.distance), position => {
+      stage.chunks.get(position) else panic("the plan has every chunk that's read")
+    }),
+  }
+}
