@@ -1,6 +1,6 @@
 // Works out which chunks an area depends on, without making any.
 
-import ./geometry { Area, ChunkSize, Distance, edge, ground_of }
+import ./geometry { Area, ChunkSize, Distance, Point, edge, ground_of }
 import ./view { chunks_reaching }
 
 // A stage is one pass over the world's chunks. This is all that planning has to know of one.
@@ -32,6 +32,13 @@ pub fn plan_for(stages: [Outline], inputs: [Input], area: Area) -> Plan? {
   }
 
   plan
+}
+
+// Visits the stage and position of each chunk in each block, with a chunk's inputs ahead of it.
+pub fn each_chunk<E>(plan: Plan, visit: fn(Int, Point) fails E) fails E {
+  for stage, blocks in plan {
+    for block in blocks { block.each(position => visit(stage, position)) }
+  }
 }
 
 // Returns the positions of a stage's chunks that are needed to read it around an area.

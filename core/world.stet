@@ -1,11 +1,11 @@
-// Keeps a world's layers, and makes the chunks that its viewers need.
+// Keeps a world's layers, makes the chunks that its viewers need, and releases the rest.
 
 import ./chunk { Chunk, chunk_at, layer_seed }
 import ./features { Feature, FeatureSet, Placed, place }
 import ./geometry { Area, ChunkSize, Distance, Point }
 import ./grid { Grid }
 import ./layers { FeatureLayer, Kind, Read, TileLayer }
-import ./plan { Input, Outline, Plan, plan_for }
+import ./plan { Input, Outline, Plan, each_chunk, plan_for }
 import ./problem { LookError, Problem, SetupError }
 import ./view { Content, View, Window, view_of }
 
@@ -24,8 +24,11 @@ type Stage<Tile: Owned, Thing: Owned> {
   layer: Text,
   seed: u64,
   job: Job<Tile, Thing>,
-  chunks: Map<Point, Frozen<Content<Tile, Thing>>> = Map(),
+  chunks: Map<Point, Loaded<Tile, Thing>> = Map(),
 }
+
+// `holds` counts the blocks in the viewers' plans that have this chunk. It's only 0 during a look.
+type Loaded<Tile: Owned, Thing: Owned> { content: Frozen<Content<Tile, Thing>>, holds: Size = 0 }
 
 // Generators are stored functions, which can't use a port or keep any state. That's what leaves a
 // chunk with nothing to depend on but its seed, its position and its view.
@@ -37,7 +40,8 @@ type Job<Tile: Owned, Thing: Owned> =
 // that it came from.
 pub type Viewer { number: Int }
 
-type Watch { inputs: List<Input> }
+// What a viewer reads, and the chunks that it needs where it last looked.
+type Watch { inputs: List<Input>, plan: Plan = [] }
 
 pub fn World.new(seed: u64) -> World<Tile, Thing> { World { seed } }
 
@@ -74,11 +78,29 @@ pub fn World.add_viewer(edit self, reads: [Read]) -> Viewer fails SetupError {
   viewer
 }
 
-// Moves a viewer to an area, makes the chunks that are missing, and returns the view from there.
+// Removes a viewer, and releases the chunks that only it needed.
+pub fn World.remove_viewer(edit self, viewer: Viewer) fails LookError {
+  watch = @viewers.swap_remove(viewer) else fail :unknown_viewer
+  @let_go(watch.plan)
+}
+
+// Moves a viewer to an area, and returns the view from there. It makes the chunks that are missing,
+// and releases those that no viewer needs any longer. If it fails, the viewer stays where it was.
 pub fn World.look(edit self, viewer: Viewer, area: Area) -> View<Tile, Thing> fails LookError {
-  watch = @viewers.get(viewer) else fail LookError.unknown_viewer
-  plan = plan_for(@outlines, watch.inputs, area) else fail LookError.beyond_edge
-  @make_missing(plan)
+  watch = @viewers.get(viewer) else fail :unknown_viewer
+  plan = plan_for(@outlines, watch.inputs, area) else fail :beyond_edge
+  if plan != watch.plan {
+    @make_missing(plan) catch e {
+      @release_unheld(plan)
+      fail e
+    }
+
+    // The new chunks are held first, so that those in both plans aren't released.
+    @add_holds(plan, 1)
+    @let_go(watch.plan)
+    @viewers[viewer].plan = plan
+  }
+
   @view(watch.inputs, area)
 }
 
@@ -120,19 +142,31 @@ fn Stage.kind(self) -> Kind {
 // The order is fixed by the plan, so the same chunk is the first to fail whatever was loaded
 // before.
 fn World.make_missing(edit self, plan: Plan) fails LookError {
-  for stage, blocks in plan {
-    for block in blocks {
-      block.each(position => {
-        if @stages[stage].chunks.has(position) { return }
-        content = @make(stage, position) catch problem {
-          fail LookError.chunk_failed(@stages[stage].layer, position, problem)
-        }
-
-        @stages[stage].chunks[position] = Frozen.of(content)
-        @chunks_made += 1
-      })
+  each_chunk(plan, (stage, position) => {
+    if @stages[stage].chunks.has(position) { return }
+    content = @make(stage, position) catch problem {
+      fail LookError.chunk_failed(@stages[stage].layer, position, problem)
     }
-  }
+
+    @stages[stage].chunks[position] = Loaded { content: Frozen.of(content) }
+    @chunks_made += 1
+  })
+}
+
+fn World.add_holds(edit self, plan: Plan, change: Int) {
+  each_chunk(plan, (stage, position) => @stages[stage].chunks[position].holds += change)
+}
+
+fn World.let_go(edit self, plan: Plan) {
+  @add_holds(plan, -1)
+  @release_unheld(plan)
+}
+
+fn World.release_unheld(edit self, plan: Plan) {
+  each_chunk(plan, (stage, position) => {
+    edit chunks = @stages[stage].chunks
+    if chunks.get(position)?.holds == 0 { chunks.swap_remove(position) }
+  })
 }
 
 fn World.make(self, stage: Size, position: Point) -> Content<Tile, Thing> fails Problem {
@@ -168,7 +202,7 @@ fn World.window(self, input: Input, area: Area) -> Window<Tile, Thing> {
     chunk_size: outline.chunk_size,
     reach: outline.reach,
     chunks: Grid.new(outline.chunks_read(area, input.distance), position => {
-      stage.chunks.get(position) else panic("the plan has every chunk that's read")
+      stage.chunks.get(position)?.content else panic("the plan has every chunk that's read")
     }),
   }
 }
