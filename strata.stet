@@ -9,6 +9,7 @@ import ./core/geometry
 import ./core/grid
 import ./core/layers
 import ./core/problem
+import ./core/settle
 import ./core/view
 import ./core/world
 
@@ -23,6 +24,7 @@ pub type Chunk = chunks.Chunk
 pub type Feature<Thing: Owned> = features.Feature<Thing>
 pub type FeatureId = features.FeatureId
 pub type Placed<Thing: Owned> = features.Placed<Thing>
+pub type Overlap<Thing: Owned> = settle.Overlap<Thing>
 pub type Problem = problem.Problem
 pub type TileLayer = layers.TileLayer
 pub type FeatureLayer = layers.FeatureLayer

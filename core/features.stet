@@ -1,5 +1,6 @@
 // Features, such as villages and roads, and the rule that gives each to one chunk.
 
+import splitmix
 import ./chunk { Chunk, mix_in }
 import ./geometry { Area, Distance, Point }
 import ./problem { Problem }
@@ -20,6 +21,16 @@ pub data Placed<Thing: Owned> {
   area: Area,
   priority: Int,
   thing: Thing,
+}
+
+// Whether a is the stronger of two features of a layer.
+pub fn outranks<Thing: Owned>(a: Placed<Thing>, b: Placed<Thing>) -> Bool { rank(a) > rank(b) }
+
+// Equal priorities are decided by lot, so that no direction is favored. The lot isn't the seed
+// itself, or survivors would tend to have high seeds. The id decides if even the lots are equal.
+fn rank<Thing: Owned>(feature: Placed<Thing>) -> (Int, u64, Int, Int, Int) {
+  id = feature.id
+  (feature.priority, splitmix.mix(feature.seed), id.owner.x, id.owner.y, id.index)
 }
 
 // Accepts all of a chunk's features, or fails at the first that the chunk has no right to.

@@ -1,7 +1,7 @@
 // The only way to read a world, for generators and viewers alike. A view holds just the chunks that
 // were declared, and so it can't reveal what else happens to be loaded.
 
-import ./features { FeatureSet, Placed }
+import ./features { FeatureSet, Placed, outranks }
 import ./geometry { Area, ChunkSize, Distance, Point, chunk_of, chunks_under }
 import ./grid { Grid }
 import ./layers { FeatureLayer, Kind, TileLayer }
@@ -58,7 +58,8 @@ pub fn View.tiles<Tile: Owned + Copy, Thing: Owned>(
   Grid.new(area, point => window.tile(point))
 }
 
-// Returns each feature that overlaps an area once, wherever its anchor is.
+// Returns each feature that overlaps an area once, wherever its anchor is, with the strongest
+// first.
 pub fn View.features(self, layer: FeatureLayer, area: Area) -> List<read Placed<Thing>>
     fails Problem {
   from self
@@ -76,6 +77,7 @@ pub fn View.features(self, layer: FeatureLayer, area: Area) -> List<read Placed<
     }
   }
 
+  found.sort_with((a, b) => outranks(a, b))
   found
 }
 
@@ -95,7 +97,7 @@ fn Window.tile(self, point: Point) -> read Tile {
   grid.at(point)
 }
 
-fn Window.features_of(self, position: Point) -> read FeatureSet<Thing> {
+pub fn Window.features_of(self, position: Point) -> read FeatureSet<Thing> {
   :features(set) = @chunks.at(position) else panic("a feature layer has only features")
   set
 }

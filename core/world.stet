@@ -7,6 +7,7 @@ import ./grid { Grid }
 import ./layers { FeatureLayer, Kind, Read, TileLayer }
 import ./plan { Input, Outline, Plan, each_chunk, plan_for }
 import ./problem { LookError, Problem, SetupError }
+import ./settle { Overlap, survivors }
 import ./view { Content, View, Window, view_of }
 
 pub type World<Tile: Owned, Thing: Owned> {
@@ -35,6 +36,7 @@ type Loaded<Tile: Owned, Thing: Owned> { content: Frozen<Content<Tile, Thing>>, 
 type Job<Tile: Owned, Thing: Owned> =
   | fill(fn(Chunk, View<Tile, Thing>) -> Grid<Tile> fails Problem)
   | propose(fn(Chunk, View<Tile, Thing>) -> List<Feature<Thing>> fails Problem)
+  | settle(Overlap<Thing>)
 
 // Stands for a player, a camera or anything else that looks at a world. Use it only with the world
 // that it came from.
@@ -65,9 +67,16 @@ pub fn World.add_features(
   take generate: fn(Chunk, View<Tile, Thing>) -> List<Feature<Thing>> fails Problem,
   reads: [Read] = [],
   reach: Distance = 0,
+  take overlap: Overlap<Thing> = :settle,
 ) fails SetupError {
   @refuse_duplicate(layer.name)
   @add_stage(layer.name, Outline { chunk_size, reach, inputs: @inputs(reads) }, :propose(generate))
+  if overlap is :allow { return }
+
+  // A second stage reads the proposals wherever a chunk's own features can be, and keeps the
+  // survivors. Only the last stage of a layer can be read by name.
+  proposals = Input { stage: @stages.size - 1, distance: reach }
+  @add_stage(layer.name, Outline { chunk_size, reach, inputs: [proposals] }, :settle(overlap))
 }
 
 // Adds a viewer of some of the layers. It needs no chunks until it looks somewhere.
@@ -104,7 +113,8 @@ pub fn World.look(edit self, viewer: Viewer, area: Area) -> View<Tile, Thing> fa
   @view(watch.inputs, area)
 }
 
-// Returns how many chunks are in memory.
+// Returns how many chunks are in memory. A layer that settles overlaps has one chunk for the
+// proposals and another for the survivors.
 pub fn World.chunks_loaded(self) -> Int { @stages.sum(stage => stage.chunks.size) }
 
 // Two layers of one name would get the same seeds, and a read couldn't say which it meant.
@@ -135,7 +145,7 @@ fn World.inputs(self, reads: [Read]) -> List<Input> fails SetupError {
 fn Stage.kind(self) -> Kind {
   match @job {
     :fill(_) => :tiles
-    :propose(_) => :features
+    :propose(_) | :settle(_) => :features
   }
 }
 
@@ -172,18 +182,22 @@ fn World.release_unheld(edit self, plan: Plan) {
 fn World.make(self, stage: Size, position: Point) -> Content<Tile, Thing> fails Problem {
   outline = @outlines[stage]
   chunk = chunk_at(position, outline.chunk_size, @stages[stage].seed)
-  earlier = @view(outline.inputs, chunk.area)
   match @stages[stage].job {
     :fill(generate) => {
-      grid = generate(chunk, earlier)
+      grid = generate(chunk, @view(outline.inputs, chunk.area))
       if grid.area != chunk.area { fail :wrong_area(grid.area, chunk.area) }
       :tiles(grid)
     }
     :propose(generate) => {
-      placed = place(chunk, outline.reach, generate(chunk, earlier))
+      proposed = generate(chunk, @view(outline.inputs, chunk.area))
+      placed = place(chunk, outline.reach, proposed)
       var shared = List<Frozen<Placed<Thing>>>()
       for feature in take placed { shared.push(Frozen.of(feature)) }
       :features(FeatureSet.new(shared))
+    }
+    :settle(overlap) => {
+      proposals = @window(outline.inputs[0], chunk.area)
+      :features(FeatureSet.new(survivors(proposals, position, overlap)))
     }
   }
 }
