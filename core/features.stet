@@ -94,6 +94,12 @@ pub fn FeatureSet.new(take features: List<Frozen<Placed<Thing>>>) -> FeatureSet<
 pub fn FeatureSet.near(self, area: Area) -> [Frozen<Placed<Thing>>] {
   from self
 
+  claim every feature in @all {
+    if feature.area.overlaps(area) { result.any(each => identical(each, feature)) }
+  }
+
+  claim every each in result { @all.any(feature => identical(each, feature)) }
+
   before_end = @all[..@all.partition_point(feature => feature.area.left <= area.right)]
   before_end[before_end.partition_point(feature => feature.area.left + @widest <= area.left)..]
 }

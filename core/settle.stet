@@ -1,8 +1,9 @@
 // Decides which of a layer's overlapping features survive.
 
+import ./chunk { chunk_at }
 import ./features { Placed, outranks }
-import ./geometry { Point }
-import ./view { Window, chunks_reaching }
+import ./geometry { Area, ChunkSize, Distance, Point }
+import ./view { Window, can_reach, chunks_reaching }
 
 // What happens when the areas of two features of one layer overlap.
 pub type Overlap<Thing: Owned> =
@@ -34,6 +35,16 @@ pub fn survivors<Tile: Owned, Thing: Owned>(
   position: Point,
   overlap: Overlap<Thing>,
 ) -> List<Frozen<Placed<Thing>>> {
+  spec proposed = proposals.features_of(position).all
+
+  claim every kept in result {
+    proposed.any(feature => identical(feature, kept)) and not has_victor(kept, proposals, overlap)
+  }
+
+  claim every feature in proposed {
+    has_victor(feature, proposals, overlap) or result.any(kept => identical(feature, kept))
+  }
+
   proposals.features_of(position).all.filter(feature => not is_beaten(feature, proposals, overlap))
 }
 
@@ -42,13 +53,100 @@ fn is_beaten<Tile: Owned, Thing: Owned>(
   proposals: Window<Tile, Thing>,
   overlap: Overlap<Thing>,
 ) -> Bool {
+  claim result == has_victor(feature, proposals, overlap)
+
   owners = chunks_reaching(feature.area, proposals.chunk_size, proposals.reach)
-  for y in owners.top..=owners.bottom {
-    for x in owners.left..=owners.right {
+  for y in owners.top..owners.bottom + 1 {
+    invariant every owner: Point {
+      if owners.has(owner) and owner.y < y { not beaten_from(owner, feature, proposals, overlap) }
+    }
+
+    for x in owners.left..owners.right + 1 {
+      invariant every owner: Point {
+        if owners.has(owner) and owner.y == y and owner.x < x {
+          not beaten_from(owner, feature, proposals, overlap)
+        }
+      }
+
       rivals = proposals.features_of(Point { x, y }).near(feature.area)
+      prove rivals.any(rival => beats(rival, feature, overlap))
+        == beaten_from(Point { x, y }, feature, proposals, overlap)
       if rivals.any(rival => beats(rival, feature, overlap)) { return true }
     }
   }
 
   false
+}
+
+// Whether a feature is beaten by any proposal of any chunk that can reach it.
+spec fn has_victor<Tile: Owned, Thing: Owned>(
+  feature: Placed<Thing>,
+  proposals: Window<Tile, Thing>,
+  overlap: Overlap<Thing>,
+) -> Bool {
+  any owner: Point {
+    can_reach(owner, proposals.chunk_size, proposals.reach, feature.area)
+      and beaten_from(owner, feature, proposals, overlap)
+  }
+}
+
+spec fn beaten_from<Tile: Owned, Thing: Owned>(
+  owner: Point,
+  feature: Placed<Thing>,
+  proposals: Window<Tile, Thing>,
+  overlap: Overlap<Thing>,
+) -> Bool {
+  proposals.features_of(owner).all.any(rival => beats(rival, feature, overlap))
+}
+
+// Of two features that overlap, exactly one beats the other, and it isn't the one of lower
+// priority.
+pub proof fn one_of_two_wins(a: Placed<Int>, b: Placed<Int>) {
+  require a.id != b.id, a.area.overlaps(b.area)
+
+  claim beats(a, b, :settle) != beats(b, a, :settle)
+  claim if a.priority > b.priority { beats(a, b, :settle) }
+}
+
+// Whatever a layer's rule, a feature never loses to itself, to one that it doesn't touch, or to one
+// that it beats.
+pub proof fn no_unfair_loss(a: Placed<Int>, b: Placed<Int>, overlap: Overlap<Int>) {
+  claim not beats(a, a, overlap)
+  claim if beats(a, b, overlap) {
+    a.area.overlaps(b.area) and a.priority >= b.priority and not beats(b, a, overlap)
+  }
+}
+
+// A feature that `place` accepts belongs to a chunk that's searched for any area that it overlaps.
+pub proof fn owner_is_searched(
+  owner: Point,
+  size: ChunkSize,
+  reach: Distance,
+  seed: u64,
+  feature: Area,
+  searched: Area,
+) {
+  claim if chunk_at(owner, size, seed).area.grown(reach).covers(feature)
+      and feature.overlaps(searched) {
+    chunks_reaching(searched, size, reach).has(owner)
+  }
+}
+
+// Two chunks settle separately, each through a window of its own. If each window has the other
+// chunk's feature, and the two overlap, they can't both be kept.
+pub proof fn never_both(
+  a: Placed<Int>,
+  b: Placed<Int>,
+  around_a: Window<Int, Int>,
+  around_b: Window<Int, Int>,
+) {
+  require a.id != b.id, a.area.overlaps(b.area)
+  require is_within_sight(b, a.area, around_a), is_within_sight(a, b.area, around_b)
+
+  claim has_victor(a, around_a, :settle) or has_victor(b, around_b, :settle)
+}
+
+spec fn is_within_sight(feature: Placed<Int>, area: Area, window: Window<Int, Int>) -> Bool {
+  can_reach(feature.id.owner, window.chunk_size, window.reach, area)
+    and window.features_of(feature.id.owner).all.any(each => each.value == feature)
 }

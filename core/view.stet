@@ -35,6 +35,10 @@ pub fn view_of<Tile: Owned, Thing: Owned>(
 
 // Returns the positions of the chunks that can have a tile or a part of a feature in an area.
 pub fn chunks_reaching(area: Area, chunk_size: ChunkSize, reach: Distance) -> Area {
+  claim every owner: Point {
+    result.has(owner) == can_reach(owner, chunk_size, reach, area)
+  }
+
   chunks_under(area.grown(reach), chunk_size)
 }
 
@@ -109,4 +113,12 @@ pub spec fn View.may_read(self, layer: Str, kind: Kind, area: Area) -> Bool {
     and @area.top - area.top <= window.distance
     and area.right - @area.right <= window.distance
     and area.bottom - @area.bottom <= window.distance
+}
+
+// Whether some tile of the area is in a chunk, or no further from it than the reach.
+pub spec fn can_reach(chunk: Point, size: Int, reach: Int, area: Area) -> Bool {
+  chunk.x * size - reach <= area.right
+    and area.left < (chunk.x + 1) * size + reach
+    and chunk.y * size - reach <= area.bottom
+    and area.top < (chunk.y + 1) * size + reach
 }
