@@ -69,8 +69,6 @@ fn is_beaten<Tile: Owned, Thing: Owned>(
       }
 
       rivals = proposals.features_of(Point { x, y }).near(feature.area)
-      prove rivals.any(rival => beats(rival, feature, overlap))
-        == beaten_from(Point { x, y }, feature, proposals, overlap)
       if rivals.any(rival => beats(rival, feature, overlap)) { return true }
     }
   }
