@@ -15,3 +15,15 @@
 4. Reading beyond a declared distance is always an error, even if that ground happens to be loaded.
 5. A chunk's seed depends only on the world's seed, its layer's name and its position.
 6. The chunks in memory are exactly those that some viewer still needs.
+
+## Other rules
+- A layer can read only layers that were added before it, each once, and no two layers share a name.
+- Adding a layer, even while viewers are looking, never changes the others. Renaming one changes its seeds.
+- A viewer needs the chunks that it can read, and all that those were made from. The rest are released
+  at once, so a viewer that steps back and forth over a seam has chunks made again.
+- A view stays readable, and keeps its own chunks in memory, after the world has released them.
+- A look that fails releases what it made. It reports the same chunk whatever was loaded before.
+- Areas include all four bounds. Features that lie side by side, with no tile in common, don't overlap.
+- A feature's anchor needn't be inside its area. Reach and distances are measured from the chunk's sides.
+- A layer that settles overlaps counts its proposals and its survivors as separate chunks.
+- A `Viewer` means something only to the world that it came from, or a copy of that world.

@@ -1,3 +1,92 @@
 # strata
 A package that generates endless worlds chunk by chunk, in layers, so that the order of exploration
-never changes the result.
+never changes the result. You declare each layer with a chunk size, a generating function, and how
+far that reads into earlier layers. strata runs the chunks that an area needs, gives each a stable
+seed, settles overlapping features by priority, and releases the chunks that no viewer still needs.
+
+Add it to your program with `stet add path/to/this/folder worlds/strata`.
+
+```stet
+import random
+import worlds/strata { Area, Chunk, Feature, FeatureLayer, Grid, Point, TileLayer, View, World }
+
+const heights = TileLayer { name: "heights" }
+const towns = FeatureLayer { name: "towns" }
+
+// This world's tiles are Ints, and each feature carries a Text. Use a variant for several kinds.
+fn make_heights(chunk: Chunk, _earlier: View<Int, Text>) -> Grid<Int> {
+  Grid.new(chunk.area, point => Int(chunk.seed_at(point) % 100))
+}
+
+// Proposes a town, which may straddle a seam. Where two overlap, the one on higher ground stays.
+fn make_towns(chunk: Chunk, earlier: View<Int, Text>) -> List<Feature<Text>> {
+  var rng = random.new(chunk.seed), total_height = 0
+  anchor = Point { x: chunk.area.left + rng.below(16), y: chunk.area.top + rng.below(16) }
+  area = Area.around(anchor, 5)
+  area.each(point => total_height += earlier.tile(heights, point))
+  [Feature { anchor, area, priority: total_height, thing: "Town {rng.below(100)}" }]
+}
+
+fn main() {
+  var world = World<Int, Text>.new(42)
+  world.add_tiles(heights, 32, make_heights)
+  world.add_features(towns, 16, make_towns, reads: [heights.within(5)], reach: 5)
+
+  player = world.add_viewer([towns.within(0)])
+  for x in [0, 1_000_000, 0] {  // The first and last lines are the same.
+    view = world.look(player, Area(x, 0, 24, 24))
+    Console.print(view.features(towns, view.area).map(t => "{t.thing} at {t.anchor}").join(", "))
+  }
+}
+```
+
+demo/ prints a countryside with terrain, villages and roads. Build it with
+`stet build demo/main.stet -o tmp/demo`, and run `tmp/demo`, or `tmp/demo 7 -500 90` to choose the
+seed and the top left corner.
+
+## The calls
+| Call | What it does |
+|-|-|
+| `world.add_tiles(layer, chunk_size, generate, reads)` | Adds a layer with a tile at each point. Its generator returns a `Grid` of exactly its chunk. |
+| `world.add_features(layer, chunk_size, generate, reads, reach, overlap)` | Adds a layer of features, which may stick out of their chunks by `reach`. |
+| `layer.within(distance)` | Declares a read, up to this far beyond each side of a chunk or a viewer's area. |
+| `world.add_viewer(reads)` | Adds a viewer of some layers. |
+| `world.look(viewer, area)` | Moves the viewer, makes and releases chunks, and returns a `View`. If it fails, the viewer stays where it was. |
+| `world.remove_viewer(viewer)` | Releases the chunks that only this viewer needed. |
+| `view.tile(layer, point)`, `view.tiles(layer, area)` | Return a tile, or an area's tiles as one `Grid`. |
+| `view.features(layer, area)` | Returns each surviving feature that overlaps the area, whole, with the strongest first. Each has a stable `id` and `seed`. |
+| `chunk.seed`, `chunk.seed_at(point)` | A seed for the chunk, and one for any point, on which all of the layer's chunks agree. |
+| `world.chunks_loaded()`, `world.chunks_made` | Count the chunks in memory, and all that were ever made. |
+
+- **Generators** are named functions, with any settings bound as in `make_towns(_, _, settings)`. The
+  compiler keeps them from the clock, files and other state. One can stop a look with
+  `fail Problem.gave_up("why")`.
+- **Reading** a layer that wasn't declared, or beyond its distance, fails. That goes for viewers too.
+- **A feature belongs to the chunk that has its anchor.** Proposing one that's anchored elsewhere
+  fails, so if two chunks can work out the same road, filter by `chunk.area.has(anchor)`.
+- **A feature is removed if a stronger proposal of its layer overlaps it,** even one that's removed
+  too. A higher priority is stronger, and ties go by a stable lot. Pass `overlap: :allow` to keep them
+  all, or `overlap: :settle_if(clash)` to test shapes more closely than by their areas.
+- **Size.** The world extends 2^61 tiles from the origin each way, and a look that needs more fails.
+  Only memory limits the area of one look, so check one that a stranger chooses.
+
+## What's proved, and what's tested
+Proved, for calls that don't panic, at the tile and feature types that this package's own code uses:
+- Every point is in exactly one chunk. A chunk accepts its features exactly when each is anchored in
+  it and within reach, and marks them as its own.
+- A read succeeds exactly when the view has that layer and the read is within its distance. That the
+  world gives a view the declared distances, and the right tiles and features, is only tested.
+- Of two overlapping features, exactly one beats the other under the default rule, and under no rule
+  does a lower priority win.
+- Settling keeps exactly the features that no proposal of any chunk within reach beats. So two chunks
+  that see each other's proposals never keep both of an overlapping pair, under the default rule.
+  That they're given the same proposals is only tested.
+
+Only tested:
+- An area is the same whatever was visited or released before it, and the chunks that are made and
+  kept are just those that the viewers need. Generated stacks of layers are compared with a plain
+  model, and with a new world, while several viewers move about.
+- Seeds differ between worlds, layers and chunks, and match recorded values.
+
+Checked at run time, with a panic: a chunk size (1 to 2^60) or a distance (0 to 2^60) out of range, an
+empty `Area` or one that overflows an Int, and `grid.at` of a point outside the grid.

@@ -1,5 +1,11 @@
 // Generates endless worlds chunk by chunk, in layers, so that the order of exploration never
 // changes the result.
+//
+//     var world = World<Tile, Thing>.new(seed)
+//     world.add_tiles(terrain, 16, make_terrain)
+//     world.add_features(villages, 32, make_villages, reads: [terrain.within(4)], reach: 4)
+//     player = world.add_viewer([terrain.within(0), villages.within(0)])
+//     view = world.look(player, Area(0, 0, 80, 40))
 
 pub module
 
@@ -13,24 +19,32 @@ import ./core/settle
 import ./core/view
 import ./core/world
 
-pub type Kind = layers.Kind
+// The world, and looking at it.
+pub type World<Tile: Owned, Thing: Owned> = world.World<Tile, Thing>
+pub type Viewer = world.Viewer
+pub type View<Tile: Owned, Thing: Owned> = view.View<Tile, Thing>
 
+// Declaring layers.
+pub type TileLayer = layers.TileLayer
+pub type FeatureLayer = layers.FeatureLayer
+pub type Kind = layers.Kind
+pub type Read = layers.Read
+pub type Overlap<Thing: Owned> = settle.Overlap<Thing>
+
+// What generators are given, and what they make.
+pub type Chunk = chunks.Chunk
+pub type Grid<T: Owned> = grid.Grid<T>
+pub type Feature<Thing: Owned> = features.Feature<Thing>
+pub type FeatureId = features.FeatureId
+pub type Placed<Thing: Owned> = features.Placed<Thing>
+
+// Geometry.
 pub type Point = geometry.Point
 pub type Area = geometry.Area
 pub type ChunkSize = geometry.ChunkSize
 pub type Distance = geometry.Distance
-pub type Grid<T: Owned> = grid.Grid<T>
-pub type Chunk = chunks.Chunk
-pub type Feature<Thing: Owned> = features.Feature<Thing>
-pub type FeatureId = features.FeatureId
-pub type Placed<Thing: Owned> = features.Placed<Thing>
-pub type Overlap<Thing: Owned> = settle.Overlap<Thing>
-pub type Problem = problem.Problem
-pub type TileLayer = layers.TileLayer
-pub type FeatureLayer = layers.FeatureLayer
-pub type Read = layers.Read
-pub type View<Tile: Owned, Thing: Owned> = view.View<Tile, Thing>
-pub type World<Tile: Owned, Thing: Owned> = world.World<Tile, Thing>
-pub type Viewer = world.Viewer
+
+// Failures.
 pub type SetupError = problem.SetupError
 pub type LookError = problem.LookError
+pub type Problem = problem.Problem
