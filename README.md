@@ -87,6 +87,7 @@ Only tested:
   kept are just those that the viewers need. Generated stacks of layers are compared with a plain
   model, and with a new world, while several viewers move about.
 - Seeds differ between worlds, layers and chunks, and match recorded values.
+- `:settle_if` removes a feature just when your function says that it clashes.
 
 Checked at run time, with a panic: a chunk size (1 to 2^60) or a distance (0 to 2^60) out of range, an
 empty `Area` or one that overflows an Int, and `grid.at` of a point outside the grid.
