@@ -1,13 +1,16 @@
 // Compares the package with a plain model, while several viewers come, move and go.
 
-import strata { Area, Feature, Point, Viewer }
+import fnv
+import splitmix
+import strata { Area, FeatureId, Placed, Point, Viewer }
 import ./recipes {
-  Distances, Recipe, digest_of, feature_layer, features_from, hash_at, read_all, reads_of, world_of,
+  Distances, Recipe, clash, digest_of, feature_layer, features_from, fingerprint, hash_at, read_all,
+  reads_of, world_of,
 }
 
 // It has no plans, views or viewers. It works out whatever it's asked from the layers below, and
 // only remembers digests to save time.
-type Model { recipes: List<Recipe>, digests: Map<(Int, Point), u64> = Map() }
+type Model { seed: u64, recipes: List<Recipe>, digests: Map<(Int, Point), u64> = Map() }
 
 fn widen(area: Area, by: Int) -> Area {
   Area {
@@ -40,22 +43,59 @@ fn Recipe.chunks_for(self, area: Area) -> List<Point> {
   chunks
 }
 
+// The model has its own copy of the rules for seeds and ties, so that a change to them is noticed.
+fn stirred(seed: u64, number: u64) -> u64 {
+  var state = seed
+  splitmix.mix(splitmix.next(edit state) ^ number)
+}
+
+fn Model.chunk_seed(self, layer: Int, chunk: Point) -> u64 {
+  var seed = @seed
+  for number in [fnv.hash_64("{layer}"), 0, u64.wrap(chunk.x), u64.wrap(chunk.y)] {
+    seed = stirred(seed, number)
+  }
+
+  seed
+}
+
+fn strength(feature: Placed<u64>) -> (Int, u64) { (feature.priority, splitmix.mix(feature.seed)) }
+
 fn Model.digest(edit self, layer: Int, chunk: Point) -> u64 {
   if @digests.get((layer, chunk)) is some(known) { return known }
   recipe = @recipes[layer]
   digest =
-    digest_of(hash_at(u64(layer), chunk), @seen(layer, recipe.distances, recipe.square(chunk)))
+    digest_of(@chunk_seed(layer, chunk), @seen(layer, recipe.distances, recipe.square(chunk)))
   @digests[(layer, chunk)] = digest
   digest
 }
 
-fn Model.proposed(edit self, layer: Int, area: Area) -> List<Feature<u64>> {
+fn Model.proposed(edit self, layer: Int, area: Area) -> List<Placed<u64>> {
   recipe = @recipes[layer]
-  recipe.chunks_for(area)
-    .flat_map(
-      chunk => features_from(@digest(layer, chunk), recipe.square(chunk), recipe.reach, :distinct)
-    )
-    .filter(feature => share_a_tile(feature.area, area))
+  var found = List<Placed<u64>>()
+  for owner in recipe.chunks_for(area) {
+    for index, each in features_from(@digest(layer, owner), recipe.square(owner), recipe.reach) {
+      if not share_a_tile(each.area, area) { continue }
+      found.push(Placed {
+        id: FeatureId { owner, index },
+        seed: stirred(@chunk_seed(layer, owner), u64(index)),
+        anchor: each.anchor,
+        area: each.area,
+        priority: each.priority,
+        thing: each.thing,
+      })
+    }
+  }
+
+  found
+}
+
+fn Recipe.is_settled(self) -> Bool { @sort is :settled | :clashing }
+
+fn Model.loses(edit self, layer: Int, feature: Placed<u64>) -> Bool {
+  recipe = @recipes[layer]
+  recipe.is_settled() and @proposed(layer, feature.area).any(rival => {
+    strength(rival) > strength(feature) and (recipe.sort is :settled or clash(rival, feature))
+  })
 }
 
 fn Model.seen(edit self, layers: Int, distances: Distances, around: Area) -> List<u64> {
@@ -71,11 +111,8 @@ fn Model.seen(edit self, layers: Int, distances: Distances, around: Area) -> Lis
         }
       }
     } else {
-      for feature in @proposed(layer, area).sorted_by(each => -each.priority) {
-        loses = recipe.sort is :settled
-          and @proposed(layer, feature.area).any(rival => rival.priority > feature.priority)
-
-        if not loses { seen.push(feature.thing) }
+      for feature in reverse @proposed(layer, area).sorted_by(each => strength(each)) {
+        if not @loses(layer, feature) { seen.push(fingerprint(feature)) }
       }
     }
   }
@@ -90,7 +127,7 @@ fn Model.add_needs(self, edit needs: Set<Need>, layers: Int, distances: Distance
     recipe = @recipes[layer]
     for chunk in recipe.chunks_for(widen(around, distances[layer] else continue)) {
       var generated: List<Point> = [chunk]
-      if recipe.sort is :settled {
+      if recipe.is_settled() {
         if not needs.add(:settled(layer, chunk)) { continue }
         generated = recipe.chunks_for(widen(recipe.square(chunk), recipe.reach))
       }
@@ -124,9 +161,10 @@ fn distances_of(who: Who) -> Distances {
 
 test "a world agrees with the model on what's seen, kept and made" (
   recipes: [Recipe; 3],
+  seed: u64,
   steps: Steps,
 ) {
-  var world = world_of(recipes, none), model = Model { recipes: recipes.list() }
+  var world = world_of(recipes, seed), model = Model { seed, recipes: recipes.list() }
   var viewers = Map<Who, Viewer>(), areas = Map<Who, Area>(), needed = Set<Need>(), made = 0
   for step in steps {
     match step {
@@ -151,7 +189,7 @@ test "a world agrees with the model on what's seen, kept and made" (
   }
 }
 
-// This has what the model leaves out, which is the package's own seeds and ties in priority.
+// This doesn't depend on the model being right.
 test "an area is the same after any tour as in a new world" (
   recipes: [Recipe; 3],
   seed: u64,

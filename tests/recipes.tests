@@ -3,9 +3,12 @@
 
 import random
 import splitmix
-import strata { Area, Chunk, Feature, FeatureLayer, Grid, Point, Read, TileLayer, View, World }
+import strata {
+  Area, Chunk, Feature, FeatureLayer, Grid, Overlap, Placed, Point, Read, TileLayer, View, World,
+}
 
-pub type Sort = tiles | settled | overlapping
+// Features are settled by their areas, settled only if they `clash`, or left to overlap.
+pub type Sort = tiles | settled | clashing | overlapping
 pub type Side = Int where 2 <= it <= 7
 pub type Margin = Int where 0 <= it <= 3
 
@@ -14,18 +17,11 @@ pub type Distances = [Margin?; 3]
 
 pub data Recipe { sort: Sort, size: Side, reach: Margin, distances: Distances }
 
-// With few priorities, most overlaps are ties.
-pub type Priorities = distinct | few
-
 pub fn hash(a: u64, b: Int) -> u64 { splitmix.mix(splitmix.mix(a +% 1) ^ u64.wrap(b)) }
 pub fn hash_at(a: u64, point: Point) -> u64 { hash(hash(a, point.x), point.y) }
 
-pub fn features_from(
-  digest: u64,
-  area: Area,
-  reach: Int,
-  priorities: Priorities,
-) -> List<Feature<u64>> {
+// Half of the priorities are 0 or 1, so many overlaps are ties.
+pub fn features_from(digest: u64, area: Area, reach: Int) -> List<Feature<u64>> {
   var rng = random.new(digest)
   List.filled_by(rng.below(3), _ => {
     anchor = Point { x: rng.between(area.left, area.right), y: rng.between(area.top, area.bottom) }
@@ -36,9 +32,24 @@ pub fn features_from(
       bottom: anchor.y + rng.between(0, reach),
     }
 
-    priority = rng.below(if priorities is :few { 2 } else { 1 << 62 })
+    priority = if rng.chance(0.5) { rng.below(2) } else { rng.between(-(1 << 61), 1 << 61) }
     Feature { anchor, area: covered, priority, thing: rng.next() }
   })
+}
+
+// It isn't symmetric, so it matters which feature is given first.
+pub fn clash(stronger: Placed<u64>, weaker: Placed<u64>) -> Bool {
+  stronger.thing % 3 <= weaker.thing % 2
+}
+
+// A number that depends on all that a reader can learn of a feature.
+pub fn fingerprint(feature: Placed<u64>) -> u64 {
+  Placed { id, anchor, area, priority, .. } = feature
+  numbers = [id.index, priority, area.left, area.top, area.right, area.bottom]
+  digest_of(
+    hash_at(hash_at(feature.seed, id.owner), anchor),
+    [feature.thing] + numbers.map(n => u64.wrap(n)),
+  )
 }
 
 pub fn tile_layer(index: Int) -> TileLayer { TileLayer { name: "{index}" } }
@@ -69,7 +80,7 @@ pub fn read_all(view: View<u64, u64>, reads: [Read]) -> List<u64> {
       :tiles => area.each(point => seen.push(view.tile(TileLayer { name: each.layer }, point)))
       :features => {
         seen.append(
-          view.features(FeatureLayer { name: each.layer }, area).map(found => found.thing)
+          view.features(FeatureLayer { name: each.layer }, area).map(found => fingerprint(found))
         )
       }
     }
@@ -84,20 +95,12 @@ pub fn digest_of(seed: u64, seen: [u64]) -> u64 {
   digest
 }
 
-// Where a chunk's randomness comes from. A model can't know the package's own seeds.
-pub type Seeds = from_package | from_position(layer: Int)
-
-fn chunk_digest(chunk: Chunk, earlier: View<u64, u64>, reads: [Read], seeds: Seeds) -> u64 {
-  seed = match seeds {
-    :from_package => chunk.seed
-    :from_position(layer) => hash_at(u64(layer), chunk.position)
-  }
-
-  digest_of(seed, read_all(earlier, reads))
+fn chunk_digest(chunk: Chunk, earlier: View<u64, u64>, reads: [Read]) -> u64 {
+  digest_of(chunk.seed, read_all(earlier, reads))
 }
 
-fn make_tiles(chunk: Chunk, earlier: View<u64, u64>, reads: [Read], seeds: Seeds) -> Grid<u64> {
-  digest = chunk_digest(chunk, earlier, reads, seeds)
+fn make_tiles(chunk: Chunk, earlier: View<u64, u64>, reads: [Read]) -> Grid<u64> {
+  digest = chunk_digest(chunk, earlier, reads)
   Grid.new(chunk.area, point => hash_at(digest, point))
 }
 
@@ -105,32 +108,29 @@ fn make_features(
   chunk: Chunk,
   earlier: View<u64, u64>,
   reads: [Read],
-  seeds: Seeds,
-  reach: Int,
+  recipe: Recipe,
 ) -> List<Feature<u64>> {
-  priorities: Priorities = if seeds is :from_package { :few } else { :distinct }
-  features_from(chunk_digest(chunk, earlier, reads, seeds), chunk.area, reach, priorities)
+  features_from(chunk_digest(chunk, earlier, reads), chunk.area, recipe.reach)
 }
 
-// With no seed, this makes a world that a model can predict, which has no ties.
-pub fn world_of(recipes: [Recipe], seed: u64?) -> World<u64, u64> {
-  var world = World<u64, u64>.new(seed else 0)
-  for index, recipe in recipes {
-    reads = reads_of(recipes[..index], recipe.distances)
-    seeds: Seeds = if seed is none { :from_position(index) } else { :from_package }
-    if recipe.sort is :tiles {
-      world.add_tiles(tile_layer(index), recipe.size, make_tiles(_, _, reads, seeds), reads)
-    } else {
-      world.add_features(
-        feature_layer(index),
-        recipe.size,
-        make_features(_, _, reads, seeds, recipe.reach),
-        reads,
-        recipe.reach,
-        if recipe.sort is :settled { :settle } else { :allow },
-      )
-    }
+// Adds the last of the recipes to a world that has the others.
+pub fn add_last(edit world: World<u64, u64>, recipes: [Recipe]) {
+  index = recipes.size - 1
+  recipe = recipes[index]
+  reads = reads_of(recipes[..index], recipe.distances)
+  overlap: Overlap<u64> = match recipe.sort {
+    :tiles => return world.add_tiles(tile_layer(index), recipe.size, make_tiles(_, _, reads), reads)
+    :settled => :settle
+    :clashing => :settle_if(clash)
+    :overlapping => :allow
   }
 
+  generate = make_features(_, _, reads, recipe)
+  world.add_features(feature_layer(index), recipe.size, generate, reads, recipe.reach, overlap)
+}
+
+pub fn world_of(recipes: [Recipe], seed: u64) -> World<u64, u64> {
+  var world = World<u64, u64>.new(seed)
+  for count in 1..=recipes.size { add_last(edit world, recipes[..count]) }
   world
 }
