@@ -2,10 +2,10 @@
 
 import fnv
 import splitmix
-import strata { Area, FeatureId, Placed, Point, Viewer }
+import strata { Area, FeatureId, LookError, Placed, Point, Viewer, World }
 import ./recipes {
-  Distances, Recipe, clash, digest_of, feature_layer, features_from, fingerprint, hash_at, read_all,
-  reads_of, world_of,
+  Distances, Recipe, add_last, is_unlucky, sound, clash, digest_of, feature_layer, features_from,
+  fingerprint, hash_at, read_all, reads_of, world_of,
 }
 
 // It has no plans, views or viewers. It works out whatever it's asked from the layers below, and
@@ -122,6 +122,12 @@ fn Model.seen(edit self, layers: Int, distances: Distances, around: Area) -> Lis
 
 type Need = generated(layer: Int, chunk: Point) | settled(layer: Int, chunk: Point)
 
+fn Need.layer(self) -> Int {
+  match self {
+    :generated(layer, _) | :settled(layer, _) => layer
+  }
+}
+
 fn Model.add_needs(self, edit needs: Set<Need>, layers: Int, distances: Distances, around: Area) {
   for layer in 0..layers {
     recipe = @recipes[layer]
@@ -141,12 +147,31 @@ fn Model.add_needs(self, edit needs: Set<Need>, layers: Int, distances: Distance
   }
 }
 
+fn Model.is_faulty(edit self, need: Need) -> Bool {
+  :generated(layer, chunk) = need else return false
+  recipe = @recipes[layer]
+  can_fail = match recipe.flaw {
+    :sound => false
+    :gives_up => true
+    :overreads => recipe.distances[..layer].any(distance => distance is not none)
+  }
+
+  can_fail and is_unlucky(@digest(layer, chunk))
+}
+
+// Returns the needed chunks that can't be made, in the first layer that has any.
+fn Model.first_faults(edit self, needs: Set<Need>) -> List<Need> {
+  faults = needs.keys().filter(need => @is_faulty(need))
+  faults.filter(fault => faults.all(other => fault.layer() <= other.layer()))
+}
+
 type Who = ann | bo | cy
 type Coordinate = Int where -20 <= it <= 20
 type Extent = Int where 1 <= it <= 9
 data Place { x: Coordinate, y: Coordinate, width: Extent, height: Extent }
-type Step = look(Who, Place) | leave(Who)
-type Steps = List<Step> where it.size <= 8
+type Step = look(Who, Place) | leave(Who) | add_layer
+type Steps = List<Step> where it.size <= 12
+type LayerCount = Int where 1 <= it <= 3
 
 fn Place.area(self) -> Area { Area(@x, @y, @width, @height) }
 
@@ -159,69 +184,149 @@ fn distances_of(who: Who) -> Distances {
   }
 }
 
+// A world that takes generated steps. A viewer only reads the layers that were there when it came.
+type Tour {
+  recipes: List<Recipe>,
+  layers: Int,
+  world: World<u64, u64>,
+  viewers: Map<Who, (Viewer, Int)> = Map(),
+}
+
+type Outcome = saw(List<u64>) | refused(LookError)
+
+fn Tour.new(recipes: [Recipe], layers: Int, seed: u64) -> Tour {
+  Tour { recipes: copy recipes, layers, world: world_of(recipes[..layers], seed) }
+}
+
+fn Tour.look(edit self, who: Who, area: Area) -> Outcome {
+  if not @viewers.has(who) {
+    @viewers[who] = (@world.add_viewer(reads_of(@recipes[..@layers], distances_of(who))), @layers)
+  }
+
+  (viewer, layers) = @viewers[who]
+  view = @world.look(viewer, area) catch e { return :refused(e) }
+  :saw(read_all(view, reads_of(@recipes[..layers], distances_of(who))))
+}
+
+fn Tour.leave(edit self, who: Who) {
+  if @viewers.swap_remove(who) is some((viewer, _)) { @world.remove_viewer(viewer) }
+}
+
+fn Tour.add_layer(edit self) {
+  if @layers == @recipes.size { return }
+  @layers += 1
+  add_last(edit @world, @recipes[..@layers])
+}
+
+fn compare_with_model(recipes: [Recipe], layers_at_first: Int, seed: u64, steps: Steps) {
+  var tour = Tour.new(recipes, layers_at_first, seed), model = Model { seed, recipes: copy recipes }
+  var needs_of = Map<Who, Set<Need>>(), needed = Set<Need>()
+  for step in steps {
+    var made = tour.world.chunks_made
+    match step {
+      :look(who, place) => {
+        outcome = tour.look(who, place.area())
+        layers = tour.viewers[who].1
+        var needs = Set<Need>()
+        model.add_needs(edit needs, layers, distances_of(who), place.area())
+        missing = needs.difference(needed)
+        faults = model.first_faults(needs)
+        if faults.first() is some(fault) {
+          expect outcome is :refused(:chunk_failed(name, chunk, problem))
+            and name == "{fault.layer()}"
+            and faults.has(:generated(fault.layer(), chunk))
+            and (problem is :beyond_distance(_, _, _))
+              == (recipes[fault.layer()].flaw is :overreads)
+
+          // It made all of the layers below the fault, and none of those above.
+          expect missing.count(need => need.layer() < fault.layer())
+            <= tour.world.chunks_made - made
+            <= missing.count(need => need.layer() <= fault.layer()) - faults.size
+
+          made = tour.world.chunks_made
+        } else {
+          expect outcome == :saw(model.seen(layers, distances_of(who), place.area()))
+          made += missing.size
+          needs_of[who] = needs
+        }
+      }
+      :leave(who) => {
+        tour.leave(who)
+        needs_of.swap_remove(who)
+      }
+      :add_layer => tour.add_layer()
+    }
+
+    needed = Set()
+    for _, needs in needs_of { needed.add_all(needs) }
+    expect tour.world.chunks_loaded() == needed.size and tour.world.chunks_made == made
+  }
+}
+
 test "a world agrees with the model on what's seen, kept and made" (
   recipes: [Recipe; 3],
   seed: u64,
   steps: Steps,
 ) {
-  var world = world_of(recipes, seed), model = Model { seed, recipes: recipes.list() }
-  var viewers = Map<Who, Viewer>(), areas = Map<Who, Area>(), needed = Set<Need>(), made = 0
-  for step in steps {
-    match step {
-      :look(who, place) => {
-        reads = reads_of(recipes, distances_of(who))
-        if not viewers.has(who) { viewers[who] = world.add_viewer(reads) }
-        view = world.look(viewers[who], place.area())
-        expect read_all(view, reads) == model.seen(3, distances_of(who), place.area())
-        areas[who] = place.area()
-      }
-      :leave(who) => if viewers.swap_remove(who) is some(viewer) {
-        world.remove_viewer(viewer)
-        areas.swap_remove(who)
-      }
-    }
-
-    var needs = Set<Need>()
-    for who, area in areas { model.add_needs(edit needs, 3, distances_of(who), area) }
-    made += needs.difference(needed).size
-    needed = needs
-    expect world.chunks_loaded() == needed.size and world.chunks_made == made
-  }
+  compare_with_model(sound(recipes), 3, seed, steps)
 }
 
-// This doesn't depend on the model being right.
-test "an area is the same after any tour as in a new world" (
+test "it still agrees when generators fail, and layers are added on the way" (
   recipes: [Recipe; 3],
+  layers_at_first: LayerCount,
   seed: u64,
-  tour: Steps,
-  place: Place,
+  steps: Steps,
 ) {
-  var toured = world_of(recipes, seed)
-  var fresh = world_of(recipes, seed)
-  var viewers = Map<Who, Viewer>()
-  for step in tour {
-    match step {
-      :look(who, stop) => {
-        if not viewers.has(who) {
-          viewers[who] = toured.add_viewer(reads_of(recipes, distances_of(who)))
-        }
+  compare_with_model(recipes, layers_at_first, seed, steps)
+}
 
-        _ = toured.look(viewers[who], stop.area())
-      }
-      :leave(who) => if viewers.swap_remove(who) is some(viewer) { toured.remove_viewer(viewer) }
+// Looks at an area after some steps, and in a new world. This doesn't depend on the model.
+fn compare_with_new_world(
+  recipes: [Recipe],
+  layers_at_first: Int,
+  seed: u64,
+  steps: Steps,
+  area: Area,
+) {
+  var tour = Tour.new(recipes, layers_at_first, seed), fresh = Tour.new(recipes, 3, seed)
+  for step in steps {
+    match step {
+      :look(who, place) => _ = tour.look(who, place.area())
+      :leave(who) => tour.leave(who)
+      :add_layer => tour.add_layer()
     }
   }
 
-  reads = reads_of(recipes, distances_of(:ann))
-  expect read_all(toured.look(toured.add_viewer(reads), place.area()), reads)
-    == read_all(fresh.look(fresh.add_viewer(reads), place.area()), reads)
+  while tour.layers < 3 { tour.add_layer() }
+  tour.viewers.swap_remove(:ann)  // She stays in the world, and a new viewer takes her name.
+  expect tour.look(:ann, area) == fresh.look(:ann, area)
+}
+
+test "an area is the same after any tour as in a new world" (
+  recipes: [Recipe; 3],
+  layers_at_first: LayerCount,
+  seed: u64,
+  steps: Steps,
+  place: Place,
+) {
+  compare_with_new_world(sound(recipes), layers_at_first, seed, steps, place.area())
+}
+
+// The area is wide, so that it often has several chunks that fail, and overlaps the tour's.
+test "a look fails at the same chunk after any tour as in a new world" (
+  recipes: [Recipe; 3],
+  layers_at_first: LayerCount,
+  seed: u64,
+  steps: Steps,
+) {
+  compare_with_new_world(recipes, layers_at_first, seed, steps, Area(-12, -12, 24, 24))
 }
 
 test "tile by tile, a viewer finds one feature at most, and the same as in a wide view" (
   recipe: Recipe,
   seed: u64,
 ) {
-  var world = world_of([Recipe { ..recipe, sort: :settled }], seed)
+  var world = world_of([Recipe { ..recipe, sort: :settled, flaw: :sound }], seed)
   layer = feature_layer(0)
   viewer = world.add_viewer([layer.within(0)])
   wide = world.look(viewer, Area(-8, -8, 16, 16))

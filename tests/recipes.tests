@@ -4,7 +4,8 @@
 import random
 import splitmix
 import strata {
-  Area, Chunk, Feature, FeatureLayer, Grid, Overlap, Placed, Point, Read, TileLayer, View, World,
+  Area, Chunk, Feature, FeatureLayer, Grid, Overlap, Placed, Point, Problem, Read, TileLayer, View,
+  World,
 }
 
 // Features are settled by their areas, settled only if they `clash`, or left to overlap.
@@ -15,7 +16,17 @@ pub type Margin = Int where 0 <= it <= 3
 // How far each of the first layers is read, if it's read at all.
 pub type Distances = [Margin?; 3]
 
-pub data Recipe { sort: Sort, size: Side, reach: Margin, distances: Distances }
+// How a layer's generator fails, in the chunks that are unlucky. One that overreads tries a tile
+// past the distance of its first read, and has no flaw if it reads nothing.
+pub type Flaw = sound | gives_up | overreads
+
+pub data Recipe { sort: Sort, size: Side, reach: Margin, distances: Distances, flaw: Flaw }
+
+pub fn sound(recipes: [Recipe]) -> List<Recipe> {
+  recipes.map(each => Recipe { ..each, flaw: :sound })
+}
+
+pub fn is_unlucky(digest: u64) -> Bool { digest % 32 == 0 }
 
 pub fn hash(a: u64, b: Int) -> u64 { splitmix.mix(splitmix.mix(a +% 1) ^ u64.wrap(b)) }
 pub fn hash_at(a: u64, point: Point) -> u64 { hash(hash(a, point.x), point.y) }
@@ -95,12 +106,23 @@ pub fn digest_of(seed: u64, seen: [u64]) -> u64 {
   digest
 }
 
-fn chunk_digest(chunk: Chunk, earlier: View<u64, u64>, reads: [Read]) -> u64 {
-  digest_of(chunk.seed, read_all(earlier, reads))
+fn chunk_digest(chunk: Chunk, earlier: View<u64, u64>, reads: [Read], flaw: Flaw) -> u64 {
+  digest = digest_of(chunk.seed, read_all(earlier, reads))
+  if is_unlucky(digest) {
+    match flaw {
+      :sound => {}
+      :gives_up => fail Problem.gave_up("{digest}")
+      :overreads => if reads.first() is some(first) {
+        _ = read_all(earlier, [Read { ..first, distance: first.distance + 1 }])
+      }
+    }
+  }
+
+  digest
 }
 
-fn make_tiles(chunk: Chunk, earlier: View<u64, u64>, reads: [Read]) -> Grid<u64> {
-  digest = chunk_digest(chunk, earlier, reads)
+fn make_tiles(chunk: Chunk, earlier: View<u64, u64>, reads: [Read], flaw: Flaw) -> Grid<u64> {
+  digest = chunk_digest(chunk, earlier, reads, flaw)
   Grid.new(chunk.area, point => hash_at(digest, point))
 }
 
@@ -110,7 +132,7 @@ fn make_features(
   reads: [Read],
   recipe: Recipe,
 ) -> List<Feature<u64>> {
-  features_from(chunk_digest(chunk, earlier, reads), chunk.area, recipe.reach)
+  features_from(chunk_digest(chunk, earlier, reads, recipe.flaw), chunk.area, recipe.reach)
 }
 
 // Adds the last of the recipes to a world that has the others.
@@ -119,7 +141,10 @@ pub fn add_last(edit world: World<u64, u64>, recipes: [Recipe]) {
   recipe = recipes[index]
   reads = reads_of(recipes[..index], recipe.distances)
   overlap: Overlap<u64> = match recipe.sort {
-    :tiles => return world.add_tiles(tile_layer(index), recipe.size, make_tiles(_, _, reads), reads)
+    :tiles => {
+      world.add_tiles(tile_layer(index), recipe.size, make_tiles(_, _, reads, recipe.flaw), reads)
+      return
+    }
     :settled => :settle
     :clashing => :settle_if(clash)
     :overlapping => :allow

@@ -1,4 +1,4 @@
-import strata { Area, Chunk, Grid, Problem, TileLayer, View, World }
+import strata { Area, Chunk, Grid, Point, Problem, TileLayer, View, World }
 
 const base = TileLayer { name: "base" }
 const top = TileLayer { name: "top" }
@@ -70,6 +70,23 @@ test "a look that fails keeps the old chunks and none of the new" {
   expect world.chunks_made == made
   world.remove_viewer(viewer)
   expect world.chunks_loaded() == 0
+}
+
+test "a look that meets several bad chunks reports the same one, whatever was loaded" {
+  var world = two_layers()
+  viewer = world.add_viewer([top.within(0)])
+  match each(0..4) {
+    0 => {}
+    1 => _ = world.look(viewer, Area(980, 10, 1, 1))
+    2 => _ = world.look(world.add_viewer([base.within(0)]), Area(1010, -10, 10, 30))
+    else => expect world.look(viewer, Area(990, 30, 1, 1)) fails :chunk_failed(_, _, _)
+  }
+
+  expect world.look(viewer, Area(980, 0, 40, 30)) fails :chunk_failed(
+    "base",
+    Point { x: 100, y: -1 },
+    _,
+  )
 }
 
 test "a layer can be added while viewers are looking" {
