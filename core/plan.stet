@@ -9,6 +9,8 @@ pub data Outline { chunk_size: ChunkSize, reach: Distance, inputs: List<Input> }
 // A read of an earlier stage, by its index.
 pub data Input { stage: Size, distance: Distance }
 
+pub data ChunkId { stage: Size, position: Point }
+
 // For each stage, the positions of the chunks that are needed. A stage that's read by several
 // others may have several blocks of them, which can overlap.
 pub type Plan = List<List<Area>>
@@ -34,11 +36,16 @@ pub fn plan_for(stages: [Outline], inputs: [Input], area: Area) -> Plan? {
   plan
 }
 
-// Visits the stage and position of each chunk in each block, with a chunk's inputs ahead of it.
-pub fn each_chunk<E>(plan: Plan, visit: fn(Int, Point) fails E) fails E {
+// Lists a chunk once for each block that has it, with a chunk's inputs ahead of it.
+pub fn chunks_in(plan: Plan) -> List<ChunkId> {
+  var ids = List<ChunkId>()
   for stage, blocks in plan {
-    for block in blocks { block.each(position => visit(stage, position)) }
+    for block in blocks {
+      block.each(position => ids.push(ChunkId { stage, position }))
+    }
   }
+
+  ids
 }
 
 // Returns the positions of a stage's chunks that are needed to read it around an area.

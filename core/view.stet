@@ -23,7 +23,7 @@ pub data Window<Tile: Owned, Thing: Owned> {
 // A view shares its chunks with the world, and stays as it is whatever the world does later.
 pub type View<Tile: Owned, Thing: Owned> {
   pub readonly area: Area,
-  windows: List<Window<Tile, Thing>>,
+  internal readonly windows: List<Window<Tile, Thing>>,
 }
 
 pub fn view_of<Tile: Owned, Thing: Owned>(

@@ -1,0 +1,124 @@
+// A world's layers, as the stages that make their chunks. Nothing here changes when a viewer looks.
+
+import ./chunk { Chunk, chunk_at, layer_seed }
+import ./features { Feature, FeatureSet, Placed, place }
+import ./geometry { Area, Distance }
+import ./grid { Grid }
+import ./layers { Kind, Read }
+import ./plan { ChunkId, Input, Outline }
+import ./problem { Problem, SetupError }
+import ./settle { Overlap, survivors }
+import ./store { Store }
+import ./view { Content, View, Window, view_of }
+
+// Both lists have an item for each stage, in the order that the stages were added.
+pub type Stages<Tile: Owned, Thing: Owned> {
+  pub readonly outlines: List<Outline>,
+  pub readonly all: List<Stage<Tile, Thing>>,
+}
+
+pub data Stage<Tile: Owned, Thing: Owned> { layer: Text, seed: u64, job: Job<Tile, Thing> }
+
+// Generators are stored functions, which can't use a port or keep any state. That's what leaves a
+// chunk with nothing to depend on but its seed, its position and its view.
+pub type Job<Tile: Owned, Thing: Owned> =
+  | fill(fn(Chunk, View<Tile, Thing>) -> Grid<Tile> fails Problem)
+  | propose(fn(Chunk, View<Tile, Thing>) -> List<Feature<Thing>> fails Problem)
+  | settle(Overlap<Thing>)
+
+pub fn Stages.new() -> Stages<Tile, Thing> { Stages { outlines: [], all: [] } }
+
+pub fn Stages.add(
+  edit self,
+  world_seed: u64,
+  layer: Str,
+  take outline: Outline,
+  take job: Job<Tile, Thing>,
+) {
+  @outlines.push(outline)
+  @all.push(Stage { layer, seed: layer_seed(world_seed, layer), job })
+}
+
+// Two layers of one name would get the same seeds, and a read couldn't say which it meant.
+pub fn Stages.refuse_duplicate(self, name: Str) fails SetupError {
+  if @all.any(stage => stage.layer == name) { fail :duplicate_layer(name) }
+}
+
+// Only the layers that are already there can be found, so reads never form a cycle.
+pub fn Stages.inputs(self, reads: [Read]) -> List<Input> fails SetupError {
+  var inputs = List<Input>()
+  for wanted in reads {
+    stage = @all.find_last_where(each => each.layer == wanted.layer and each.kind() == wanted.kind)
+      else fail :unknown_layer(wanted.layer)
+
+    if inputs.any(input => input.stage == stage) { fail :read_twice(wanted.layer) }
+    inputs.push(Input { stage, distance: wanted.distance })
+  }
+
+  inputs
+}
+
+// Makes a chunk from those that it reads, which have to be in the store.
+pub fn Stages.make(self, id: ChunkId, store: Store<Content<Tile, Thing>>) -> Content<Tile, Thing>
+    fails Problem {
+  outline = @outlines[id.stage]
+  chunk = chunk_at(id.position, outline.chunk_size, @all[id.stage].seed)
+  @all[id.stage].job.run(chunk, outline.reach, @view(outline.inputs, chunk.area, store))
+}
+
+pub fn Stages.view(
+  self,
+  inputs: [Input],
+  area: Area,
+  store: Store<Content<Tile, Thing>>,
+) -> View<Tile, Thing> {
+  view_of(area, inputs.map(input => @window(input, area, store)))
+}
+
+fn Stages.window(
+  self,
+  input: Input,
+  area: Area,
+  store: Store<Content<Tile, Thing>>,
+) -> Window<Tile, Thing> {
+  outline = @outlines[input.stage]
+  stage = @all[input.stage]
+  Window {
+    layer: stage.layer,
+    kind: stage.kind(),
+    distance: input.distance,
+    chunk_size: outline.chunk_size,
+    reach: outline.reach,
+    chunks: Grid.new(outline.chunks_read(area, input.distance), position => {
+      store.get(ChunkId { stage: input.stage, position })
+        else panic("the plan has every chunk that's read")
+    }),
+  }
+}
+
+fn Stage.kind(self) -> Kind {
+  match @job {
+    :fill(_) => :tiles
+    :propose(_) | :settle(_) => :features
+  }
+}
+
+// This isn't given the store, so it can't tell what else is loaded.
+fn Job.run(self, chunk: Chunk, reach: Distance, earlier: View<Tile, Thing>) -> Content<Tile, Thing>
+    fails Problem {
+  match self {
+    :fill(generate) => {
+      grid = generate(chunk, earlier)
+      if grid.area != chunk.area { fail :wrong_area(grid.area, chunk.area) }
+      :tiles(grid)
+    }
+    :propose(generate) => {
+      placed = place(chunk, reach, generate(chunk, earlier))
+      var shared = List<Frozen<Placed<Thing>>>()
+      for feature in take placed { shared.push(Frozen.of(feature)) }
+      :features(FeatureSet.new(shared))
+    }
+    :settle(overlap) =>
+      :features(FeatureSet.new(survivors(earlier.windows[0], chunk.position, overlap)))
+  }
+}
