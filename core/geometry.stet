@@ -120,3 +120,8 @@ pub spec fn is_in_chunk(point: Point, chunk: Point, size: Int) -> Bool {
   chunk.x * size <= point.x < (chunk.x + 1) * size
     and chunk.y * size <= point.y < (chunk.y + 1) * size
 }
+
+// Whether a walk over an area, row by row, has passed a point by the time that it gets to (x, y).
+pub spec fn is_before(point: Point, area: Area, x: Int, y: Int) -> Bool {
+  area.has(point) and (point.y < y or (point.y == y and point.x < x))
+}

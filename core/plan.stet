@@ -1,7 +1,7 @@
 // Works out which chunks an area depends on, without making any.
 
-import ./geometry { Area, ChunkSize, Distance, Point, edge, ground_of }
-import ./view { chunks_reaching }
+import ./geometry { Area, ChunkSize, Distance, Point, edge, ground_of, is_before }
+import ./view { can_reach, chunks_reaching }
 
 // A stage is one pass over the world's chunks. This is all that planning has to know of one.
 pub data Outline { chunk_size: ChunkSize, reach: Distance, inputs: List<Input> }
@@ -19,6 +19,10 @@ const whole_world = Area { left: -edge, top: -edge, right: edge - 1, bottom: edg
 
 // Returns none if the area, or a chunk that it depends on, goes past the edge of the world.
 pub fn plan_for(stages: [Outline], inputs: [Input], area: Area) -> Plan? {
+  proved require reads_only_earlier(stages)
+
+  claim if result is some(plan) { is_exact(plan, stages, inputs, area) }
+
   if not whole_world.covers(area) { return none }
   var plan = List.filled(stages.size, List<Area>())
   add_inputs(edit plan, stages, inputs, area)
@@ -26,10 +30,54 @@ pub fn plan_for(stages: [Outline], inputs: [Input], area: Area) -> Plan? {
   // A stage is only read by later ones, so its blocks are complete by the time that this gets to
   // it.
   for index, stage in reverse stages {
-    for block in copy plan[index] {
+    invariant plan.size == stages.size
+    invariant every id: ChunkId {
+      is_planned(plan, id)
+        == (is_read(stages, inputs, area, id) or any reader: ChunkId {
+          reader.stage >= index and is_planned(plan, reader) and is_made_from(stages, reader, id)
+        })
+    }
+
+    spec before = plan
+    blocks = copy plan[index]
+    for done, block in blocks {
+      invariant plan.size == stages.size
+      invariant every id: ChunkId {
+        is_planned(plan, id)
+          == (is_planned(before, id)
+            or any i in 0..done { is_source(stages, index, blocks[i], id) })
+      }
+
       ground = ground_of(block, stage.chunk_size)
       if not whole_world.covers(ground) { return none }
       add_inputs(edit plan, stages, stage.inputs, ground)
+      prove every id: ChunkId {
+        is_read(stages, stage.inputs, ground, id) == is_source(stages, index, block, id)
+      } by {
+        block_reads_as_its_chunks(stages, index, block, ground, id)
+      }
+    }
+
+    prove every id: ChunkId {
+      if id.stage >= index { is_planned(plan, id) == is_planned(before, id) }
+    }
+
+    prove every id: ChunkId {
+      if any i in 0..blocks.size { is_source(stages, index, blocks[i], id) } {
+        any reader: ChunkId {
+          reader.stage == index and is_planned(before, reader) and is_made_from(stages, reader, id)
+        }
+      }
+    }
+
+    prove every id: ChunkId {
+      every reader: ChunkId {
+        if reader.stage == index
+            and is_planned(before, reader)
+            and is_made_from(stages, reader, id) {
+          is_planned(plan, id)
+        }
+      }
     }
   }
 
@@ -38,23 +86,88 @@ pub fn plan_for(stages: [Outline], inputs: [Input], area: Area) -> Plan? {
 
 // Lists a chunk once for each block that has it, with a chunk's inputs ahead of it.
 pub fn chunks_in(plan: Plan) -> List<ChunkId> {
+  claim every id: ChunkId { result.count_of(id) == blocks_with(plan, id) }
+  claim is_by_stage(result)
+
   var ids = List<ChunkId>()
   for stage, blocks in plan {
-    for block in blocks {
-      block.each(position => ids.push(ChunkId { stage, position }))
+    invariant is_by_stage(ids) and every id in ids { id.stage < stage }
+    invariant every id: ChunkId {
+      ids.count_of(id) == if id.stage < stage { blocks_with(plan, id) } else { 0 }
+    }
+
+    spec before = ids
+    for done, block in blocks {
+      invariant is_by_stage(ids) and every id in ids { id.stage <= stage }
+      invariant every id: ChunkId {
+        ids.count_of(id)
+          == before.count_of(id)
+            + if id.stage == stage {
+              blocks[..done].count(each => each.has(id.position))
+            } else {
+              0
+            }
+      }
+
+      add_chunks(edit ids, stage, block)
     }
   }
 
   ids
 }
 
+fn add_chunks(edit ids: List<ChunkId>, stage: Size, block: Area) {
+  proved require is_by_stage(ids) and every id in ids { id.stage <= stage }
+
+  claim is_by_stage(ids) and every id in ids { id.stage <= stage }
+  claim every id: ChunkId {
+    ids.count_of(id)
+      == (old ids).count_of(id) + if id.stage == stage and block.has(id.position) { 1 } else { 0 }
+  }
+
+  for y in block.top..block.bottom + 1 {
+    invariant is_by_stage(ids) and every id in ids { id.stage <= stage }
+    invariant every id: ChunkId {
+      ids.count_of(id)
+        == (old ids).count_of(id)
+          + if id.stage == stage and is_before(id.position, block, block.left, y) { 1 } else { 0 }
+    }
+
+    for x in block.left..block.right + 1 {
+      invariant is_by_stage(ids) and every id in ids { id.stage <= stage }
+      invariant every id: ChunkId {
+        ids.count_of(id)
+          == (old ids).count_of(id)
+            + if id.stage == stage and is_before(id.position, block, x, y) { 1 } else { 0 }
+      }
+
+      ids.push(ChunkId { stage, position: Point { x, y } })
+    }
+  }
+}
+
 // Returns the positions of a stage's chunks that are needed to read it around an area.
 pub fn Outline.chunks_read(self, area: Area, distance: Distance) -> Area {
+  claim every position: Point {
+    result.has(position) == can_reach(position, @chunk_size, @reach + distance, area)
+  }
+
   chunks_reaching(area.grown(distance), @chunk_size, @reach)
 }
 
 fn add_inputs(edit plan: Plan, stages: [Outline], inputs: [Input], area: Area) {
-  for input in inputs {
+  claim plan.size == old plan.size
+  claim every id: ChunkId {
+    is_planned(plan, id) == (is_planned(old plan, id) or is_read(stages, inputs, area, id))
+  }
+
+  for done, input in inputs {
+    invariant plan.size == old plan.size
+    invariant every id: ChunkId {
+      is_planned(plan, id)
+        == (is_planned(old plan, id) or is_read(stages, inputs[..done], area, id))
+    }
+
     add_block(edit plan[input.stage], stages[input.stage].chunks_read(area, input.distance))
   }
 }
@@ -62,7 +175,138 @@ fn add_inputs(edit plan: Plan, stages: [Outline], inputs: [Input], area: Area) {
 // Blocks that lie inside others are dropped, or there would be one for each path between two
 // stages.
 fn add_block(edit blocks: List<Area>, block: Area) {
+  claim every position: Point {
+    blocks.any(each => each.has(position))
+      == (block.has(position) or (old blocks).any(each => each.has(position)))
+  }
+
   if blocks.any(other => other.covers(block)) { return }
   blocks.retain(other => not block.covers(other))
   blocks.push(block)
+}
+
+// Whether a plan has the chunks that are read around the area, those that its own chunks are made
+// from, and no others. Stages only read earlier ones, so only one set of chunks can do that.
+pub spec fn is_exact(plan: Plan, stages: [Outline], inputs: [Input], area: Area) -> Bool {
+  plan.size == stages.size and every id: ChunkId {
+    is_planned(plan, id)
+      == (is_read(stages, inputs, area, id) or any reader: ChunkId {
+        is_planned(plan, reader) and is_made_from(stages, reader, id)
+      })
+  }
+}
+
+pub spec fn reads_only_earlier(stages: [Outline]) -> Bool {
+  every index, stage in stages {
+    every input in stage.inputs { input.stage < index }
+  }
+}
+
+pub spec fn is_planned(plan: Plan, id: ChunkId) -> Bool {
+  id.stage < plan.size and plan[id.stage].any(block => block.has(id.position))
+}
+
+pub spec fn blocks_with(plan: Plan, id: ChunkId) -> Int {
+  claim result >= 0 and (result > 0) == is_planned(plan, id)
+
+  if id.stage < plan.size { plan[id.stage].count(block => block.has(id.position)) } else { 0 }
+}
+
+pub spec fn is_by_stage(ids: [ChunkId]) -> Bool {
+  every j in 0..ids.size {
+    every i in 0..j { ids[i].stage <= ids[j].stage }
+  }
+}
+
+// Whether a chunk can have something within the distance of one of the inputs around an area.
+pub spec fn is_read(stages: [Outline], inputs: [Input], area: Area, id: ChunkId) -> Bool {
+  stages.get(id.stage) is some(stage) and any input in inputs {
+    input.stage == id.stage
+      and can_reach(id.position, stage.chunk_size, stage.reach + input.distance, area)
+  }
+}
+
+// Whether the source is read around the reader's own tiles.
+pub spec fn is_made_from(stages: [Outline], reader: ChunkId, source: ChunkId) -> Bool {
+  stages.get(reader.stage) is some(later)
+    and stages.get(source.stage) is some(earlier)
+    and any input in later.inputs {
+      input.stage == source.stage
+        and are_near(
+          reader.position.x,
+          later.chunk_size,
+          source.position.x,
+          earlier.chunk_size,
+          earlier.reach + input.distance,
+        )
+        and are_near(
+          reader.position.y,
+          later.chunk_size,
+          source.position.y,
+          earlier.chunk_size,
+          earlier.reach + input.distance,
+        )
+    }
+}
+
+// Whether two chunks come within a distance of each other, along one axis.
+spec fn are_near(a: Int, a_size: Int, b: Int, b_size: Int, distance: Int) -> Bool {
+  b * b_size - distance < (a + 1) * a_size and a * a_size < (b + 1) * b_size + distance
+}
+
+spec fn is_source(stages: [Outline], stage: Size, block: Area, id: ChunkId) -> Bool {
+  any position: Point {
+    block.has(position) and is_made_from(stages, ChunkId { stage, position }, id)
+  }
+}
+
+// What's read around a whole block is just what's read around its chunks, one by one.
+proof fn block_reads_as_its_chunks(
+  stages: [Outline],
+  index: Size,
+  block: Area,
+  ground: Area,
+  id: ChunkId,
+) {
+  require index < stages.size
+  require ground.left == block.left * stages[index].chunk_size,
+    ground.right == (block.right + 1) * stages[index].chunk_size - 1
+  require ground.top == block.top * stages[index].chunk_size,
+    ground.bottom == (block.bottom + 1) * stages[index].chunk_size - 1
+
+  claim is_read(stages, stages[index].inputs, ground, id) == is_source(stages, index, block, id)
+
+  if id.stage >= stages.size { return }
+  size = stages[index].chunk_size
+  source_size = stages[id.stage].chunk_size
+  position = Point {
+    x: nearest(block.left, block.right, size, id.position.x * source_size),
+    y: nearest(block.top, block.bottom, size, id.position.y * source_size),
+  }
+
+  prove if is_read(stages, stages[index].inputs, ground, id) {
+    block.has(position) and is_made_from(stages, ChunkId { stage: index, position }, id)
+  }
+
+  prove every each: Point {
+    if block.has(each) {
+      ground.left <= each.x * size
+        and (each.x + 1) * size - 1 <= ground.right
+        and ground.top <= each.y * size
+        and (each.y + 1) * size - 1 <= ground.bottom
+    }
+  }
+}
+
+// The chunk from first to last that's nearest to a tile, along one axis.
+spec fn nearest(first: Int, last: Int, size: Int, tile: Int) -> Int {
+  opaque
+
+  require first <= last, size >= 1
+
+  claim first <= result <= last
+  claim result == first or result * size <= tile
+  claim result == last or tile < (result + 1) * size
+
+  max(first, min(last, tile.floor_div(size)))
 }

@@ -5,7 +5,7 @@ import ./features { Feature, FeatureSet, Placed, place }
 import ./geometry { Area, Distance }
 import ./grid { Grid }
 import ./layers { Kind, Read }
-import ./plan { ChunkId, Input, Outline }
+import ./plan { ChunkId, Input, Outline, reads_only_earlier }
 import ./problem { Problem, SetupError }
 import ./settle { Overlap, survivors }
 import ./store { Store }
@@ -16,6 +16,7 @@ pub type Stages<Tile: Owned, Thing: Owned> {
   pub readonly outlines: List<Outline>,
   pub readonly all: List<Stage<Tile, Thing>>,
 }
+  claim @outlines.size == @all.size and reads_only_earlier(@outlines)
 
 pub data Stage<Tile: Owned, Thing: Owned> { layer: Text, seed: u64, job: Job<Tile, Thing> }
 
@@ -35,6 +36,11 @@ pub fn Stages.add(
   take outline: Outline,
   take job: Job<Tile, Thing>,
 ) {
+  proved require every input in outline.inputs { input.stage < @all.size }
+
+  claim identical(@outlines, old @outlines + [outline])
+  claim identical(@all, old @all + [Stage { layer, seed: layer_seed(world_seed, layer), job }])
+
   @outlines.push(outline)
   @all.push(Stage { layer, seed: layer_seed(world_seed, layer), job })
 }
@@ -46,6 +52,10 @@ pub fn Stages.refuse_duplicate(self, name: Str) fails SetupError {
 
 // Only the layers that are already there can be found, so reads never form a cycle.
 pub fn Stages.inputs(self, reads: [Read]) -> List<Input> fails SetupError {
+  claim if succeeds {
+    every input in result { input.stage < @all.size }
+  }
+
   var inputs = List<Input>()
   for wanted in reads {
     stage = @all.find_last_where(each => each.layer == wanted.layer and each.kind() == wanted.kind)
