@@ -2,10 +2,10 @@
 
 import ./chunk { Chunk, chunk_at, layer_seed }
 import ./features { Feature, FeatureSet, Placed, place }
-import ./geometry { Area, Distance }
+import ./geometry { Area, Distance, Point }
 import ./grid { Grid }
 import ./layers { Kind, Read }
-import ./plan { ChunkId, Input, Outline, reads_only_earlier }
+import ./plan { ChunkId, Input, Outline, is_made_from, is_read, reads_only_earlier }
 import ./problem { Problem, SetupError }
 import ./settle { Overlap, survivors }
 import ./store { Store }
@@ -71,6 +71,10 @@ pub fn Stages.inputs(self, reads: [Read]) -> List<Input> fails SetupError {
 // Makes a chunk from those that it reads, which have to be in the store.
 pub fn Stages.make(self, id: ChunkId, store: Store<Content<Tile, Thing>>) -> Content<Tile, Thing>
     fails Problem {
+  proved require every source: ChunkId {
+    if is_made_from(@outlines, id, source) { store.get(source) is not none }
+  }
+
   outline = @outlines[id.stage]
   chunk = chunk_at(id.position, outline.chunk_size, @all[id.stage].seed)
   @all[id.stage].job.run(chunk, outline.reach, @view(outline.inputs, chunk.area, store))
@@ -82,6 +86,10 @@ pub fn Stages.view(
   area: Area,
   store: Store<Content<Tile, Thing>>,
 ) -> View<Tile, Thing> {
+  proved require every id: ChunkId {
+    if is_read(@outlines, inputs, area, id) { store.get(id) is not none }
+  }
+
   view_of(area, inputs.map(input => @window(input, area, store)))
 }
 
@@ -91,6 +99,11 @@ fn Stages.window(
   area: Area,
   store: Store<Content<Tile, Thing>>,
 ) -> Window<Tile, Thing> {
+  // The panic below is never reached.
+  proved require every id: ChunkId {
+    if is_read(@outlines, [input], area, id) { store.get(id) is not none }
+  }
+
   outline = @outlines[input.stage]
   stage = @all[input.stage]
   Window {

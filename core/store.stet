@@ -3,10 +3,15 @@
 import ./plan { ChunkId }
 
 pub type Store<T: Owned> { chunks: Map<ChunkId, Loaded<T>> }
+  claim every _, loaded in @chunks { loaded.holds > 0 }
 
 type Loaded<T: Owned> { content: Frozen<T>, holds: Size }
 
-pub fn Store.new() -> Store<T> { Store { chunks: Map() } }
+pub fn Store.new() -> Store<T> {
+  claim every id: ChunkId { result.holds(id) == 0 }
+
+  Store { chunks: Map() }
+}
 
 pub fn Store.size(self) -> Int { @chunks.size }
 
@@ -14,6 +19,12 @@ pub fn Store.get(self, id: ChunkId) -> Frozen<T>? { @chunks.get(id)?.content }
 
 // Adds a hold to a chunk, or returns false if it isn't in memory.
 pub fn Store.hold(edit self, id: ChunkId) -> Bool {
+  claim result == (@get(id) is not none)
+  claim every other: ChunkId { identical(@get(other), (old self).get(other)) }
+  claim every other: ChunkId {
+    @holds(other) == (old self).holds(other) + if result and other == id { 1 } else { 0 }
+  }
+
   edit loaded = @chunks.get(id) else return false
   loaded.holds += 1
   true
@@ -21,13 +32,42 @@ pub fn Store.hold(edit self, id: ChunkId) -> Bool {
 
 // Adds a chunk that isn't in memory, with one hold.
 pub fn Store.add(edit self, id: ChunkId, take content: T) {
+  proved require @get(id) is none
+
+  claim @get(id) is some(added) and identical(added.value, content)
+  claim every other: ChunkId { other == id or identical(@get(other), (old self).get(other)) }
+  claim every other: ChunkId {
+    @holds(other) == (old self).holds(other) + if other == id { 1 } else { 0 }
+  }
+
   @chunks[id] = Loaded { content: Frozen.of(content), holds: 1 }
 }
 
 // Takes a hold off each of these chunks, and releases those that are left with none.
 pub fn Store.let_go(edit self, ids: [ChunkId]) {
-  for id in ids {
+  proved require every id: ChunkId { @holds(id) >= ids.count_of(id) }
+
+  claim never panics
+  claim every id: ChunkId { @holds(id) == (old self).holds(id) - ids.count_of(id) }
+  claim every id: ChunkId { @get(id) is none or identical(@get(id), (old self).get(id)) }
+
+  for done, id in ids {
+    invariant every _, loaded in @chunks { loaded.holds > 0 }
+    invariant every each: ChunkId {
+      (@chunks.get(each)?.holds else 0) == (old self).holds(each) - ids[..done].count_of(each)
+    }
+
+    invariant every each: ChunkId {
+      if @chunks.get(each) is some(loaded) { identical((old self).get(each), loaded.content) }
+    }
+
     edit loaded = @chunks[id]
     if loaded.holds == 1 { @chunks.swap_remove(id) } else { loaded.holds -= 1 }
   }
+}
+
+pub spec fn Store.holds(self, id: ChunkId) -> Int {
+  claim result >= 0 and (result > 0) == (@get(id) is not none)
+
+  @chunks.get(id)?.holds else 0
 }

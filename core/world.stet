@@ -5,7 +5,10 @@ import ./features { Feature }
 import ./geometry { Area, ChunkSize, Distance }
 import ./grid { Grid }
 import ./layers { FeatureLayer, Read, TileLayer }
-import ./plan { ChunkId, Input, Outline, Plan, chunks_in, plan_for }
+import ./plan {
+  ChunkId, Input, Outline, Plan, blocks_with, chunks_in, is_exact, is_made_from, is_planned,
+  plan_for,
+}
 import ./problem { LookError, Problem, SetupError }
 import ./settle { Overlap }
 import ./stages { Stages }
@@ -21,6 +24,18 @@ pub type World<Tile: Owned, Thing: Owned> {
   viewers: Map<Viewer, Watch> = Map(),
   viewers_added: Int = 0,
 }
+  // The chunks in memory are exactly those in some viewer's plan.
+  claim every id: ChunkId {
+    (@store.get(id) is not none) == any _, watch in @viewers { is_planned(watch.plan, id) }
+  }
+
+  claim every id: ChunkId { @store.holds(id) == holds_by(@viewers, id) }
+  claim every viewer, _ in @viewers { viewer.number < @viewers_added }
+
+  // Only looking and leaving change what a viewer needs.
+  claim every pub method except [look, remove_viewer] {
+    every viewer, watch in old @viewers { identical(@viewers.get(viewer), watch) }
+  }
 
 // Stands for a player, a camera or anything else that looks at a world. Use it only with the world
 // that it came from.
@@ -74,6 +89,12 @@ pub fn World.add_features(
 
 // Adds a viewer of some of the layers. It needs no chunks until it looks somewhere.
 pub fn World.add_viewer(edit self, reads: [Read]) -> Viewer fails SetupError {
+  claim if succeeds {
+    not (old @viewers).has(result) and @viewers.get(result) is some(watch) and watch.plan.is_empty()
+  }
+
+  claim every other, _ in @viewers { (old @viewers).has(other) or (succeeds and other == result) }
+
   viewer = Viewer { number: @viewers_added }
   @viewers[viewer] = Watch { inputs: @stages.inputs(reads) }
   @viewers_added += 1
@@ -82,6 +103,11 @@ pub fn World.add_viewer(edit self, reads: [Read]) -> Viewer fails SetupError {
 
 // Removes a viewer, and releases the chunks that only it needed.
 pub fn World.remove_viewer(edit self, viewer: Viewer) fails LookError {
+  claim succeeds == (old @viewers).has(viewer) and not @viewers.has(viewer)
+  claim every other: Viewer {
+    other == viewer or identical(@viewers.get(other), (old @viewers).get(other))
+  }
+
   watch = @viewers.swap_remove(viewer) else fail :unknown_viewer
   @store.let_go(chunks_in(watch.plan))
 }
@@ -89,6 +115,18 @@ pub fn World.remove_viewer(edit self, viewer: Viewer) fails LookError {
 // Moves a viewer to an area, and returns the view from there. It makes the chunks that are missing,
 // and releases those that no viewer needs any longer. If it fails, the viewer stays where it was.
 pub fn World.look(edit self, viewer: Viewer, area: Area) -> View<Tile, Thing> fails LookError {
+  claim if succeeds {
+    (old @viewers).get(viewer) is some(before)
+      and @viewers.get(viewer) is some(after)
+      and after.inputs == before.inputs
+      and is_exact(after.plan, @stages.outlines, before.inputs, area)
+  }
+
+  claim if fails { identical(@viewers, old @viewers) }
+  claim every other: Viewer {
+    other == viewer or identical(@viewers.get(other), (old @viewers).get(other))
+  }
+
   watch = @viewers.get(viewer) else fail :unknown_viewer
   plan = plan_for(@stages.outlines, watch.inputs, area) else fail :beyond_edge
   if plan != watch.plan {
@@ -113,7 +151,21 @@ fn hold_all<Tile: Owned, Thing: Owned>(
   edit store: Store<Content<Tile, Thing>>,
   edit chunks_made: Int,
 ) fails LookError {
+  proved require every at, id in needed {
+    every source: ChunkId {
+      if is_made_from(stages.outlines, id, source) { needed[..at].has(source) }
+    }
+  }
+
+  claim every id: ChunkId {
+    store.holds(id) == (old store).holds(id) + if succeeds { needed.count_of(id) } else { 0 }
+  }
+
   for at, id in needed {
+    invariant every each: ChunkId {
+      store.holds(each) == (old store).holds(each) + needed[..at].count_of(each)
+    }
+
     if store.hold(id) { continue }
     content = stages.make(id, store) catch problem {
       store.let_go(needed[..at])
@@ -123,4 +175,13 @@ fn hold_all<Tile: Owned, Thing: Owned>(
     store.add(id, content)
     chunks_made += 1
   }
+}
+
+// A chunk has a hold for each block of each viewer's plan that has it.
+spec fn holds_by(viewers: Map<Viewer, Watch>, id: ChunkId) -> Int {
+  claim result >= 0
+  claim (result > 0) == any _, watch in viewers { is_planned(watch.plan, id) }
+  claim every _, watch in viewers { blocks_with(watch.plan, id) <= result }
+
+  viewers.values().sum(watch => blocks_with(watch.plan, id))
 }
