@@ -2,7 +2,7 @@
 
 import fnv
 import splitmix
-import ./geometry { Area, ChunkSize, Point, chunk_of, ground_of }
+import ./geometry { Area, ChunkSize, Point, chunk_of, ground_of, is_square }
 
 pub type Chunk {
   // This counts chunks and not tiles.
@@ -18,7 +18,7 @@ pub type Chunk {
 pub fn layer_seed(world_seed: u64, name: Str) -> u64 { mix_in(world_seed, fnv.hash_64(name)) }
 
 pub fn chunk_at(position: Point, size: ChunkSize, seed_of_layer: u64) -> Chunk {
-  claim result.position == position
+  claim result.position == position and is_square(result.area, position, size)
   claim every point: Point {
     result.area.has(point) == (chunk_of(point, size) == position)
   }

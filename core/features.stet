@@ -48,6 +48,8 @@ pub fn place<Thing: Owned>(
   claim if succeeds {
     result.size == (old features).size and every index, placed in result {
       placed.id == FeatureId { owner: chunk.position, index }
+        and placed.seed == mix_in(chunk.seed, u64(index))
+        and identical(placed.thing, (old features)[index].thing)
         and placed.anchor == (old features)[index].anchor
         and placed.area == (old features)[index].area
         and placed.priority == (old features)[index].priority
@@ -82,8 +84,13 @@ pub type FeatureSet<Thing: Owned> { pub readonly all: List<Frozen<Placed<Thing>>
   }
 
   claim every feature in @all { feature.area.right - feature.area.left < @widest }
+  claim has_distinct_ids(@all)
 
 pub fn FeatureSet.new(take features: List<Frozen<Placed<Thing>>>) -> FeatureSet<Thing> {
+  proved require has_distinct_ids(features)
+
+  claim is_permutation(result.all, old features)
+
   features.sort_by_int(feature => feature.area.left)
   var widest = 0
   for feature in features { widest = max(widest, feature.area.width()) }
@@ -99,7 +106,14 @@ pub fn FeatureSet.near(self, area: Area) -> [Frozen<Placed<Thing>>] {
   }
 
   claim every each in result { @all.any(feature => identical(each, feature)) }
+  claim has_distinct_ids(result)
 
   before_end = @all[..@all.partition_point(feature => feature.area.left <= area.right)]
   before_end[before_end.partition_point(feature => feature.area.left + @widest <= area.left)..]
+}
+
+pub spec fn has_distinct_ids<Thing: Owned>(features: [Frozen<Placed<Thing>>]) -> Bool {
+  every j in 0..features.size {
+    every i in 0..j { features[i].id != features[j].id }
+  }
 }

@@ -125,3 +125,11 @@ pub spec fn is_in_chunk(point: Point, chunk: Point, size: Int) -> Bool {
 pub spec fn is_before(point: Point, area: Area, x: Int, y: Int) -> Bool {
   area.has(point) and (point.y < y or (point.y == y and point.x < x))
 }
+
+// Whether an area is exactly the tiles of a chunk.
+pub spec fn is_square(area: Area, chunk: Point, size: Int) -> Bool {
+  area.left == chunk.x * size
+    and area.right == (chunk.x + 1) * size - 1
+    and area.top == chunk.y * size
+    and area.bottom == (chunk.y + 1) * size - 1
+}

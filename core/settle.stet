@@ -1,7 +1,7 @@
 // Decides which of a layer's overlapping features survive.
 
 import ./chunk { chunk_at }
-import ./features { Placed, outranks }
+import ./features { Placed, has_distinct_ids, outranks }
 import ./geometry { Area, ChunkSize, Distance, Point }
 import ./view { Window, can_reach, chunks_reaching }
 
@@ -35,8 +35,9 @@ pub fn survivors<Tile: Owned, Thing: Owned>(
   position: Point,
   overlap: Overlap<Thing>,
 ) -> List<Frozen<Placed<Thing>>> {
-  spec proposed = proposals.features_of(position).all
+  spec proposed = proposals.features_at(position)
 
+  claim has_distinct_ids(result)
   claim every kept in result {
     proposed.any(feature => identical(feature, kept)) and not has_victor(kept, proposals, overlap)
   }
@@ -94,7 +95,7 @@ spec fn beaten_from<Tile: Owned, Thing: Owned>(
   proposals: Window<Tile, Thing>,
   overlap: Overlap<Thing>,
 ) -> Bool {
-  proposals.features_of(owner).all.any(rival => beats(rival, feature, overlap))
+  proposals.features_at(owner).any(rival => beats(rival, feature, overlap))
 }
 
 // Of two features that overlap, exactly one beats the other, and it isn't the one of lower
@@ -146,5 +147,5 @@ pub proof fn never_both(
 
 spec fn is_within_sight(feature: Placed<Int>, area: Area, window: Window<Int, Int>) -> Bool {
   can_reach(feature.id.owner, window.chunk_size, window.reach, area)
-    and window.features_of(feature.id.owner).all.any(each => each.value == feature)
+    and window.features_at(feature.id.owner).any(each => each.value == feature)
 }

@@ -2,14 +2,14 @@
 
 import ./chunk { Chunk, chunk_at, layer_seed }
 import ./features { Feature, FeatureSet, Placed, place }
-import ./geometry { Area, Distance, Point }
+import ./geometry { Area, Point, is_square }
 import ./grid { Grid }
 import ./layers { Kind, Read }
 import ./plan { ChunkId, Input, Outline, is_made_from, is_read, reads_only_earlier }
 import ./problem { Problem, SetupError }
 import ./settle { Overlap, survivors }
 import ./store { Store }
-import ./view { Content, View, Window, view_of }
+import ./view { Content, View, Window, belongs_to, view_of }
 
 // Both lists have an item for each stage, in the order that the stages were added.
 pub type Stages<Tile: Owned, Thing: Owned> {
@@ -17,6 +17,9 @@ pub type Stages<Tile: Owned, Thing: Owned> {
   pub readonly all: List<Stage<Tile, Thing>>,
 }
   claim @outlines.size == @all.size and reads_only_earlier(@outlines)
+  claim every index in 0..@all.size {
+    can_follow(@outlines, @all, index, @outlines[index], @all[index].job)
+  }
 
 pub data Stage<Tile: Owned, Thing: Owned> { layer: Text, seed: u64, job: Job<Tile, Thing> }
 
@@ -36,7 +39,7 @@ pub fn Stages.add(
   take outline: Outline,
   take job: Job<Tile, Thing>,
 ) {
-  proved require every input in outline.inputs { input.stage < @all.size }
+  proved require can_follow(@outlines, @all, @all.size, outline, job)
 
   claim identical(@outlines, old @outlines + [outline])
   claim identical(@all, old @all + [Stage { layer, seed: layer_seed(world_seed, layer), job }])
@@ -58,8 +61,9 @@ pub fn Stages.inputs(self, reads: [Read]) -> List<Input> fails SetupError {
 
   var inputs = List<Input>()
   for wanted in reads {
-    stage = @all.find_last_where(each => each.layer == wanted.layer and each.kind() == wanted.kind)
-      else fail :unknown_layer(wanted.layer)
+    stage = @all.find_last_where(
+      each => each.layer == wanted.layer and each.job.kind() == wanted.kind
+    ) else fail :unknown_layer(wanted.layer)
 
     if inputs.any(input => input.stage == stage) { fail :read_twice(wanted.layer) }
     inputs.push(Input { stage, distance: wanted.distance })
@@ -75,9 +79,13 @@ pub fn Stages.make(self, id: ChunkId, store: Store<Content<Tile, Thing>>) -> Con
     if is_made_from(@outlines, id, source) { store.get(source) is not none }
   }
 
+  proved require @are_sound(store)
+
+  claim if succeeds { @fits(id, result) }
+
   outline = @outlines[id.stage]
   chunk = chunk_at(id.position, outline.chunk_size, @all[id.stage].seed)
-  @all[id.stage].job.run(chunk, outline.reach, @view(outline.inputs, chunk.area, store))
+  @all[id.stage].job.run(chunk, outline, @view(outline.inputs, chunk.area, store))
 }
 
 pub fn Stages.view(
@@ -89,6 +97,11 @@ pub fn Stages.view(
   proved require every id: ChunkId {
     if is_read(@outlines, inputs, area, id) { store.get(id) is not none }
   }
+
+  proved require @are_sound(store)
+
+  claim result.area == area and result.windows.size == inputs.size
+  claim every i, input in inputs { @is_window_on(input, result.windows[i]) }
 
   view_of(area, inputs.map(input => @window(input, area, store)))
 }
@@ -104,31 +117,61 @@ fn Stages.window(
     if is_read(@outlines, [input], area, id) { store.get(id) is not none }
   }
 
+  proved require @are_sound(store)
+
+  claim @is_window_on(input, result) and result.surrounds(area)
+
   outline = @outlines[input.stage]
   stage = @all[input.stage]
+  chunks = Grid.new(outline.chunks_read(area, input.distance), position => {
+    store.get(ChunkId { stage: input.stage, position })
+      else panic("the plan has every chunk that's read")
+  })
+
+  prove every position: Point {
+    if chunks.area.has(position) {
+      store.get(ChunkId { stage: input.stage, position }) is not none
+    }
+  }
+
+  prove every position: Point {
+    if chunks.area.has(position) {
+      identical(chunks.cell(position), store.get(ChunkId { stage: input.stage, position }))
+    }
+  }
+
   Window {
     layer: stage.layer,
-    kind: stage.kind(),
+    kind: stage.job.kind(),
     distance: input.distance,
     chunk_size: outline.chunk_size,
     reach: outline.reach,
-    chunks: Grid.new(outline.chunks_read(area, input.distance), position => {
-      store.get(ChunkId { stage: input.stage, position })
-        else panic("the plan has every chunk that's read")
-    }),
+    chunks,
   }
 }
 
-fn Stage.kind(self) -> Kind {
-  match @job {
+pub fn Job.kind(self) -> Kind {
+  match self {
     :fill(_) => :tiles
     :propose(_) | :settle(_) => :features
   }
 }
 
 // This isn't given the store, so it can't tell what else is loaded.
-fn Job.run(self, chunk: Chunk, reach: Distance, earlier: View<Tile, Thing>) -> Content<Tile, Thing>
+fn Job.run(self, chunk: Chunk, outline: Outline, earlier: View<Tile, Thing>) -> Content<Tile, Thing>
     fails Problem {
+  proved require is_square(chunk.area, chunk.position, outline.chunk_size)
+
+  proved require if self is :settle(_) {
+    earlier.windows.first() is some(window)
+      and window.chunk_size == outline.chunk_size
+      and window.reach == outline.reach
+  }
+
+  claim if succeeds {
+    result.fits(@kind(), chunk.position, outline.chunk_size, outline.reach)
+  }
+
   match self {
     :fill(generate) => {
       grid = generate(chunk, earlier)
@@ -136,12 +179,66 @@ fn Job.run(self, chunk: Chunk, reach: Distance, earlier: View<Tile, Thing>) -> C
       :tiles(grid)
     }
     :propose(generate) => {
-      placed = place(chunk, reach, generate(chunk, earlier))
+      placed = place(chunk, outline.reach, generate(chunk, earlier))
+
+      prove every feature in placed {
+        belongs_to(feature, chunk.position, outline.chunk_size, outline.reach)
+      }
+
       var shared = List<Frozen<Placed<Thing>>>()
       for feature in take placed { shared.push(Frozen.of(feature)) }
+      prove every feature in shared {
+        belongs_to(feature, chunk.position, outline.chunk_size, outline.reach)
+      }
+
       :features(FeatureSet.new(shared))
     }
     :settle(overlap) =>
       :features(FeatureSet.new(survivors(earlier.windows[0], chunk.position, overlap)))
   }
+}
+
+// A stage only reads the `count` stages before it. One that settles reads just the proposals before
+// it, as far as its features can reach.
+pub spec fn can_follow<Tile: Owned, Thing: Owned>(
+  outlines: [Outline],
+  stages: [Stage<Tile, Thing>],
+  count: Int,
+  outline: Outline,
+  job: Job<Tile, Thing>,
+) -> Bool {
+  every input in outline.inputs { input.stage < count }
+    and (job is not :settle(_)
+      or (0 < count <= min(stages.size, outlines.size)
+        and stages[count - 1].job is :propose(_)
+        and outlines[count - 1].chunk_size == outline.chunk_size
+        and outlines[count - 1].reach == outline.reach
+        and outline.inputs.size == 1
+        and outline.inputs[0].stage == count - 1
+        and outline.inputs[0].distance == outline.reach))
+}
+
+pub spec fn Stages.fits(self, id: ChunkId, content: Content<Tile, Thing>) -> Bool {
+  id.stage < @all.size
+    and content.fits(
+      @all[id.stage].job.kind(),
+      id.position,
+      @outlines[id.stage].chunk_size,
+      @outlines[id.stage].reach,
+    )
+}
+
+pub spec fn Stages.are_sound(self, store: Store<Content<Tile, Thing>>) -> Bool {
+  every id: ChunkId {
+    if store.get(id) is some(content) { @fits(id, content.value) }
+  }
+}
+
+pub spec fn Stages.is_window_on(self, input: Input, window: Window<Tile, Thing>) -> Bool {
+  input.stage < @all.size
+    and window.layer == @all[input.stage].layer
+    and window.kind == @all[input.stage].job.kind()
+    and window.distance == input.distance
+    and window.chunk_size == @outlines[input.stage].chunk_size
+    and window.reach == @outlines[input.stage].reach
 }

@@ -2,7 +2,9 @@
 // were declared, and so it can't reveal what else happens to be loaded.
 
 import ./features { FeatureSet, Placed, outranks }
-import ./geometry { Area, ChunkSize, Distance, Point, chunk_of, chunks_under }
+import ./geometry {
+  Area, ChunkSize, Distance, Point, chunk_of, chunks_under, is_in_chunk, is_square,
+}
 import ./grid { Grid }
 import ./layers { FeatureLayer, Kind, TileLayer }
 import ./problem { Problem }
@@ -25,11 +27,14 @@ pub type View<Tile: Owned, Thing: Owned> {
   pub readonly area: Area,
   internal readonly windows: List<Window<Tile, Thing>>,
 }
+  claim every window in @windows { window.surrounds(@area) }
 
 pub fn view_of<Tile: Owned, Thing: Owned>(
   area: Area,
   take windows: List<Window<Tile, Thing>>,
 ) -> View<Tile, Thing> {
+  proved require every window in windows { window.surrounds(area) }
+
   View { area, windows }
 }
 
@@ -46,8 +51,10 @@ pub fn View.tile(self, layer: TileLayer, point: Point) -> read Tile fails Proble
   from self
 
   claim succeeds == @may_read(layer.name, :tiles, Area.between(point, point))
+  claim if succeeds { identical(@tile_at(layer.name, point), result) }
 
   @window(layer.name, :tiles, Area.between(point, point)).tile(point)
+    else panic("a window has every tile within its distance")
 }
 
 // Returns a copy of an area's tiles, in one grid that has no seams.
@@ -57,9 +64,21 @@ pub fn View.tiles<Tile: Owned + Copy, Thing: Owned>(
   area: Area,
 ) -> Grid<Tile> fails Problem {
   claim succeeds == @may_read(layer.name, :tiles, area)
+  claim if succeeds {
+    result.area == area and every point: Point {
+      if area.has(point) { identical(result.cell(point), @tile_at(layer.name, point)) }
+    }
+  }
 
   window = @window(layer.name, :tiles, area)
-  Grid.new(area, point => window.tile(point))
+  prove every point: Point {
+    if area.has(point) { window.tile(point) is not none }
+  }
+
+  Grid.new(
+    area,
+    point => window.tile(point) else panic("a window has every tile within its distance"),
+  )
 }
 
 // Returns each feature that overlaps an area once, wherever its anchor is, with the strongest
@@ -70,18 +89,85 @@ pub fn View.features(self, layer: FeatureLayer, area: Area) -> List<read Placed<
 
   claim succeeds == @may_read(layer.name, :features, area)
 
-  window = @window(layer.name, :features, area)
-  owners = chunks_reaching(area, window.chunk_size, window.reach)
+  claim if succeeds {
+    @window_on(layer.name, :features) is some(window) and window.finds(area, result)
+  }
+
+  claim if succeeds {
+    every j in 0..result.size {
+      every i in 0..j {
+        outranks(result[i], result[j]) and result[i].id != result[j].id
+      }
+    }
+  }
+
+  var found = @window(layer.name, :features, area).overlapping(area)
+  found.sort_with((a, b) => outranks(a, b))
+  found
+}
+
+fn Window.overlapping(self, area: Area) -> List<read Placed<Thing>> {
+  from self
+  proved require @is_sound()
+
+  claim @finds(area, result)
+  claim every j in 0..result.size {
+    every i in 0..j { result[i].id != result[j].id }
+  }
+
+  owners = chunks_reaching(area, @chunk_size, @reach)
   var found = List<read Placed<Thing>>()
-  for y in owners.top..=owners.bottom {
-    for x in owners.left..=owners.right {
-      for feature in window.features_of(Point { x, y }).near(area) {
+  for y in owners.top..owners.bottom + 1 {
+    invariant every each in found {
+      each.area.overlaps(area) and @has(each) and each.id.owner.y < y
+    }
+
+    invariant every j in 0..found.size {
+      every i in 0..j { found[i].id != found[j].id }
+    }
+
+    invariant every owner: Point {
+      if owners.has(owner) and owner.y < y { is_searched(@features_at(owner), area, found) }
+    }
+
+    for x in owners.left..owners.right + 1 {
+      invariant every each in found {
+        each.area.overlaps(area)
+          and @has(each)
+          and (each.id.owner.y < y or (each.id.owner.y == y and each.id.owner.x < x))
+      }
+
+      invariant every j in 0..found.size {
+        every i in 0..j { found[i].id != found[j].id }
+      }
+
+      invariant every owner: Point {
+        if owners.has(owner) and (owner.y < y or (owner.y == y and owner.x < x)) {
+          is_searched(@features_at(owner), area, found)
+        }
+      }
+
+      nearby = @features_of(Point { x, y }).near(area)
+      spec before = found
+      prove every each in nearby { each.id.owner == Point { x, y } and @has(each) }
+      for at, feature in nearby {
+        invariant before.size <= found.size
+          and every i in 0..before.size { identical(found[i], before[i]) }
+        invariant every i in before.size..found.size {
+          found[i].area.overlaps(area) and any k in 0..at { identical(nearby[k].value, found[i]) }
+        }
+
+        invariant every j in 0..found.size {
+          every i in 0..j { found[i].id != found[j].id }
+        }
+
+        invariant is_searched(nearby[..at], area, found)
+
         if feature.area.overlaps(area) { found.push(feature.value) }
       }
     }
   }
 
-  found.sort_with((a, b) => outranks(a, b))
   found
 }
 
@@ -96,23 +182,114 @@ fn View.window(self, layer: Str, kind: Kind, area: Area) -> read Window<Tile, Th
   window
 }
 
-fn Window.tile(self, point: Point) -> read Tile {
-  :tiles(grid) = @chunks.at(chunk_of(point, @chunk_size)) else panic("a tile layer has only tiles")
-  grid.at(point)
+fn Window.tile(self, point: Point) -> read Tile? {
+  claim never panics
+  claim identical(result, @tile_at(point))
+
+  position = chunk_of(point, @chunk_size)
+  if not @chunks.area.has(position) { return none }
+  :tiles(grid) = @chunks.at(position) else return none
+  if grid.area.has(point) { grid.at(point) } else { none }
 }
 
 pub fn Window.features_of(self, position: Point) -> read FeatureSet<Thing> {
+  claim identical(result.all, @features_at(position))
+
   :features(set) = @chunks.at(position) else panic("a feature layer has only features")
   set
 }
 
 // Whether the layer was declared, with a distance that takes in all of the area.
 pub spec fn View.may_read(self, layer: Str, kind: Kind, area: Area) -> Bool {
-  @windows.first_where(each => each.kind == kind and each.layer == layer) is some(window)
+  @window_on(layer, kind) is some(window)
     and @area.left - area.left <= window.distance
     and @area.top - area.top <= window.distance
     and area.right - @area.right <= window.distance
     and area.bottom - @area.bottom <= window.distance
+}
+
+internal spec fn View.window_on(self, layer: Str, kind: Kind) -> Window<Tile, Thing>? {
+  @windows.first_where(each => each.kind == kind and each.layer == layer)
+}
+
+internal spec fn View.tile_at(self, layer: Str, point: Point) -> Tile? {
+  window = try @window_on(layer, :tiles)
+  window.tile_at(point)
+}
+
+// What the one chunk that has a point holds there.
+pub spec fn Window.tile_at(self, point: Point) -> Tile? {
+  content = try @chunks.cell(chunk_of(point, @chunk_size))
+  if content.value is :tiles(grid) { grid.cell(point) } else { none }
+}
+
+// The features of the chunk at a position, or none if the window doesn't have it.
+pub spec fn Window.features_at(self, position: Point) -> [Frozen<Placed<Thing>>] {
+  if @chunks.cell(position) is some(content) { content.value.all_features() } else { [] }
+}
+
+pub spec fn Content.all_features(self) -> [Frozen<Placed<Thing>>] {
+  if self is :features(set) { set.all } else { [] }
+}
+
+pub spec fn Window.has(self, feature: Placed<Thing>) -> Bool {
+  @features_at(feature.id.owner).any(each => identical(each.value, feature))
+}
+
+// Whether these are just the window's features that overlap the area, from any of its chunks.
+pub spec fn Window.finds(self, area: Area, found: [read Placed<Thing>]) -> Bool {
+  every each in found { each.area.overlaps(area) and @has(each) }
+    and every owner: Point { is_searched(@features_at(owner), area, found) }
+}
+
+spec fn is_searched<Thing: Owned>(
+  features: [Frozen<Placed<Thing>>],
+  area: Area,
+  found: [read Placed<Thing>],
+) -> Bool {
+  every feature in features {
+    if feature.area.overlaps(area) { found.any(each => identical(each, feature.value)) }
+  }
+}
+
+// Whether the window has just the chunks that can reach within its distance of an area.
+pub spec fn Window.surrounds(self, area: Area) -> Bool {
+  @is_sound() and every position: Point {
+    @chunks.area.has(position) == can_reach(position, @chunk_size, @reach + @distance, area)
+  }
+}
+
+pub spec fn Window.is_sound(self) -> Bool {
+  every position: Point {
+    if @chunks.cell(position) is some(content) {
+      content.value.fits(@kind, position, @chunk_size, @reach)
+    }
+  }
+}
+
+// Whether a chunk holds just what's its own: a tile for each of its points, or features that are
+// anchored in it and stay within reach.
+pub spec fn Content.fits(self, kind: Kind, position: Point, size: Int, reach: Int) -> Bool {
+  match self {
+    :tiles(grid) => kind is :tiles
+      and every point: Point { grid.area.has(point) == is_in_chunk(point, position, size) }
+    :features(set) => kind is :features
+      and every feature in set.all { belongs_to(feature, position, size, reach) }
+  }
+}
+
+pub spec fn belongs_to<Thing: Owned>(
+  feature: Placed<Thing>,
+  chunk: Point,
+  size: Int,
+  reach: Int,
+) -> Bool {
+  feature.id.owner == chunk
+    and is_in_chunk(feature.anchor, chunk, size)
+    and chunk.x * size - reach <= feature.area.left
+    and feature.area.right < (chunk.x + 1) * size + reach
+    and chunk.y * size - reach <= feature.area.top
+    and feature.area.bottom < (chunk.y + 1) * size + reach
 }
 
 // Whether some tile of the area is in a chunk, or no further from it than the reach.

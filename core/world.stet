@@ -24,6 +24,8 @@ pub type World<Tile: Owned, Thing: Owned> {
   viewers: Map<Viewer, Watch> = Map(),
   viewers_added: Int = 0,
 }
+  claim @stages.are_sound(@store)
+
   // The chunks in memory are exactly those in some viewer's plan.
   claim every id: ChunkId {
     (@store.get(id) is not none) == any _, watch in @viewers { is_planned(watch.plan, id) }
@@ -151,17 +153,20 @@ fn hold_all<Tile: Owned, Thing: Owned>(
   edit store: Store<Content<Tile, Thing>>,
   edit chunks_made: Int,
 ) fails LookError {
+  proved require stages.are_sound(store)
   proved require every at, id in needed {
     every source: ChunkId {
       if is_made_from(stages.outlines, id, source) { needed[..at].has(source) }
     }
   }
 
+  claim stages.are_sound(store)
   claim every id: ChunkId {
     store.holds(id) == (old store).holds(id) + if succeeds { needed.count_of(id) } else { 0 }
   }
 
   for at, id in needed {
+    invariant stages.are_sound(store)
     invariant every each: ChunkId {
       store.holds(each) == (old store).holds(each) + needed[..at].count_of(each)
     }
