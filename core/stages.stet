@@ -1,9 +1,11 @@
 // A world's layers, as the stages that make their chunks. Nothing here changes when a viewer looks.
 
+part stages_proofs
+
 import ./chunk { Chunk, chunk_at, layer_seed }
 import ./features { Feature, FeatureSet, Placed, place }
 import ./geometry { Area, Point, is_square }
-import ./grid { Grid }
+import ./grid { Grid, same_cells }
 import ./layers { Kind, Read }
 import ./plan { ChunkId, Input, Outline, is_made_from, is_read, reads_only_earlier }
 import ./problem { Problem, SetupError }
@@ -43,9 +45,22 @@ pub fn Stages.add(
 
   claim identical(@outlines, old @outlines + [outline])
   claim identical(@all, old @all + [Stage { layer, seed: layer_seed(world_seed, layer), job }])
+  claim every id: ChunkId {
+    every content: Content<Tile, Thing> {
+      if (old self).is_right(id, content) { @is_right(id, content) }
+    }
+  }
 
+  spec before = self
   @outlines.push(outline)
   @all.push(Stage { layer, seed: layer_seed(world_seed, layer), job })
+  prove every id: ChunkId {
+    every content: Content<Tile, Thing> {
+      if before.is_right(id, content) { @is_right(id, content) }
+    }
+  } by {
+    before.stays_right(self, id, content)
+  }
 }
 
 // Two layers of one name would get the same seeds, and a read couldn't say which it meant.
@@ -81,11 +96,19 @@ pub fn Stages.make(self, id: ChunkId, store: Store<Content<Tile, Thing>>) -> Con
 
   proved require @are_sound(store)
 
-  claim if succeeds { @fits(id, result) }
+  claim if succeeds { @is_right(id, result) }
 
   outline = @outlines[id.stage]
   chunk = chunk_at(id.position, outline.chunk_size, @all[id.stage].seed)
-  @all[id.stage].job.run(chunk, outline, @view(outline.inputs, chunk.area, store))
+  earlier = @view(outline.inputs, chunk.area, store)
+  content = @all[id.stage].job.run(chunk, outline, earlier)
+  prove yields(@all[id.stage], outline, id.position, earlier, content) by {
+    unfold yields(@all[id.stage], outline, id.position, earlier, content)
+  }
+
+  prove @makes(id, earlier, content) and @fits(id, content)
+  proof @unfold_right(id, content)
+  content
 }
 
 pub fn Stages.view(
@@ -100,8 +123,7 @@ pub fn Stages.view(
 
   proved require @are_sound(store)
 
-  claim result.area == area and result.windows.size == inputs.size
-  claim every i, input in inputs { @is_window_on(input, result.windows[i]) }
+  claim result.area == area and @shows(inputs, result)
 
   view_of(area, inputs.map(input => @window(input, area, store)))
 }
@@ -119,7 +141,7 @@ fn Stages.window(
 
   proved require @are_sound(store)
 
-  claim @is_window_on(input, result) and result.surrounds(area)
+  claim @is_window_on(input, result) and result.surrounds(area) and @is_filled(input.stage, result)
 
   outline = @outlines[input.stage]
   stage = @all[input.stage]
@@ -160,15 +182,7 @@ pub fn Job.kind(self) -> Kind {
 // This isn't given the store, so it can't tell what else is loaded.
 fn Job.run(self, chunk: Chunk, outline: Outline, earlier: View<Tile, Thing>) -> Content<Tile, Thing>
     fails Problem {
-  proved require is_square(chunk.area, chunk.position, outline.chunk_size)
-
-  proved require if self is :settle(_) {
-    earlier.windows.first() is some(window)
-      and window.chunk_size == outline.chunk_size
-      and window.reach == outline.reach
-  }
-
-  claim if succeeds {
+  claim if succeeds and @is_ready(chunk, outline, earlier) {
     result.fits(@kind(), chunk.position, outline.chunk_size, outline.reach)
   }
 
@@ -181,21 +195,21 @@ fn Job.run(self, chunk: Chunk, outline: Outline, earlier: View<Tile, Thing>) -> 
     :propose(generate) => {
       placed = place(chunk, outline.reach, generate(chunk, earlier))
 
-      prove every feature in placed {
-        belongs_to(feature, chunk.position, outline.chunk_size, outline.reach)
-      }
-
       var shared = List<Frozen<Placed<Thing>>>()
       for feature in take placed { shared.push(Frozen.of(feature)) }
-      prove every feature in shared {
-        belongs_to(feature, chunk.position, outline.chunk_size, outline.reach)
-      }
-
       :features(FeatureSet.new(shared))
     }
     :settle(overlap) =>
       :features(FeatureSet.new(survivors(earlier.windows[0], chunk.position, overlap)))
   }
+}
+
+spec fn Job.is_ready(self, chunk: Chunk, outline: Outline, earlier: View<Tile, Thing>) -> Bool {
+  is_square(chunk.area, chunk.position, outline.chunk_size)
+    and (self is not :settle(_)
+      or (earlier.windows.first() is some(window)
+        and window.chunk_size == outline.chunk_size
+        and window.reach == outline.reach))
 }
 
 // A stage only reads the `count` stages before it. One that settles reads just the proposals before
@@ -230,7 +244,7 @@ pub spec fn Stages.fits(self, id: ChunkId, content: Content<Tile, Thing>) -> Boo
 
 pub spec fn Stages.are_sound(self, store: Store<Content<Tile, Thing>>) -> Bool {
   every id: ChunkId {
-    if store.get(id) is some(content) { @fits(id, content.value) }
+    if store.get(id) is some(content) { @is_right(id, content.value) }
   }
 }
 

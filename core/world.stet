@@ -1,5 +1,7 @@
 // Keeps a world's layers, makes the chunks that its viewers need, and releases the rest.
 
+part world_laws
+
 import ./chunk { Chunk }
 import ./features { Feature }
 import ./geometry { Area, ChunkSize, Distance }
@@ -25,14 +27,12 @@ pub type World<Tile: Owned, Thing: Owned> {
   viewers_added: Int = 0,
 }
   claim @stages.are_sound(@store)
-
-  // The chunks in memory are exactly those in some viewer's plan.
-  claim every id: ChunkId {
-    (@store.get(id) is not none) == any _, watch in @viewers { is_planned(watch.plan, id) }
-  }
-
   claim every id: ChunkId { @store.holds(id) == holds_by(@viewers, id) }
   claim every viewer, _ in @viewers { viewer.number < @viewers_added }
+
+  // Only adding a layer changes the layers, and it leaves those that were there as they were.
+  claim every pub method except [add_tiles, add_features] { identical(@stages, old @stages) }
+  claim every pub method { (old @stages).is_start_of(@stages) and @seed == old @seed }
 
   // Only looking and leaving change what a viewer needs.
   claim every pub method except [look, remove_viewer] {
@@ -122,6 +122,10 @@ pub fn World.look(edit self, viewer: Viewer, area: Area) -> View<Tile, Thing> fa
       and @viewers.get(viewer) is some(after)
       and after.inputs == before.inputs
       and is_exact(after.plan, @stages.outlines, before.inputs, area)
+  }
+
+  claim if succeeds {
+    result.area == area and @stages.shows(@viewers[viewer].inputs, result)
   }
 
   claim if fails { identical(@viewers, old @viewers) }

@@ -1,0 +1,196 @@
+// What a chunk should hold, and why there's only one answer. Nothing here mentions a store or a
+// viewer, so none of it can depend on what has been visited or released.
+
+part of stages
+
+// Whether this is what a chunk's job makes of some view whose chunks are all right in their turn.
+pub spec fn Stages.is_right(self, id: ChunkId, content: Content<Tile, Thing>) -> Bool {
+  opaque
+
+  decreases id.stage
+
+  claim if result { @fits(id, content) }
+
+  @fits(id, content) and any earlier: View<Tile, Thing> {
+    @makes(id, earlier, content) and every i, input in @outlines[id.stage].inputs {
+      every position: Point {
+        if earlier.windows[i].chunks.cell(position) is some(source) {
+          @is_right(ChunkId { stage: input.stage, position }, source.value)
+        }
+      }
+    }
+  }
+}
+
+// Whether a view has just these inputs, and the right content in each of its chunks.
+pub spec fn Stages.shows(self, inputs: [Input], view: View<Tile, Thing>) -> Bool {
+  @frames(inputs, view) and every i, input in inputs { @is_filled(input.stage, view.windows[i]) }
+}
+
+pub spec fn Stages.is_filled(self, stage: Size, window: Window<Tile, Thing>) -> Bool {
+  every position: Point {
+    if window.chunks.cell(position) is some(content) {
+      @is_right(ChunkId { stage, position }, content.value)
+    }
+  }
+}
+
+spec fn Stages.frames(self, inputs: [Input], view: View<Tile, Thing>) -> Bool {
+  view.windows.size == inputs.size
+    and every i, input in inputs { @is_window_on(input, view.windows[i]) }
+}
+
+spec fn Stages.makes(
+  self,
+  id: ChunkId,
+  earlier: View<Tile, Thing>,
+  content: Content<Tile, Thing>,
+) -> Bool {
+  id.stage < @all.size
+    and is_square(earlier.area, id.position, @outlines[id.stage].chunk_size)
+    and @frames(@outlines[id.stage].inputs, earlier)
+    and yields(@all[id.stage], @outlines[id.stage], id.position, earlier, content)
+}
+
+spec fn yields<Tile: Owned, Thing: Owned>(
+  stage: Stage<Tile, Thing>,
+  outline: Outline,
+  position: Point,
+  earlier: View<Tile, Thing>,
+  content: Content<Tile, Thing>,
+) -> Bool {
+  opaque
+
+  any chunk: Chunk {
+    chunk_at(position, outline.chunk_size, stage.seed) returns _
+      and identical(chunk, chunk_at(position, outline.chunk_size, stage.seed))
+      and stage.job.run(chunk, outline, earlier) returns _
+      and identical(stage.job.run(chunk, outline, earlier), content)
+  }
+}
+
+// Whether these stages are the first of the others.
+pub spec fn Stages.is_start_of(self, other: Stages<Tile, Thing>) -> Bool {
+  @all.size <= other.all.size and every i in 0..@all.size {
+    identical(@all[i], other.all[i]) and identical(@outlines[i], other.outlines[i])
+  }
+}
+
+// `is_right`, in terms of `shows`.
+proof fn Stages.unfold_right(self, id: ChunkId, content: Content<Tile, Thing>) {
+  claim @is_right(id, content)
+    == (@fits(id, content) and any earlier: View<Tile, Thing> {
+      @makes(id, earlier, content) and @shows(@outlines[id.stage].inputs, earlier)
+    })
+
+  unfold @is_right(id, content)
+}
+
+// Adding layers never changes what's right for the earlier ones.
+pub proof fn Stages.stays_right(
+  self,
+  later: Stages<Tile, Thing>,
+  id: ChunkId,
+  content: Content<Tile, Thing>,
+) {
+  require @is_start_of(later), @is_right(id, content)
+  decreases (id.stage, 1)
+
+  claim later.is_right(id, content)
+
+  @unfold_right(id, content)
+  later.unfold_right(id, content)
+  inputs = @outlines[id.stage].inputs
+  prove every earlier: View<Tile, Thing> {
+    if @makes(id, earlier, content) and @shows(inputs, earlier) {
+      later.makes(id, earlier, content) and later.shows(inputs, earlier)
+    }
+  } by {
+    @still_shows(later, id.stage, inputs, earlier)
+  }
+}
+
+// The same goes for a view, whose inputs are among the first `count` stages.
+pub proof fn Stages.still_shows(
+  self,
+  later: Stages<Tile, Thing>,
+  count: Size,
+  inputs: [Input],
+  view: View<Tile, Thing>,
+) {
+  require every input in inputs { input.stage < count }
+  require @is_start_of(later), @shows(inputs, view)
+  decreases (count, 0)
+
+  claim later.shows(inputs, view)
+
+  prove every i in 0..inputs.size { later.is_filled(inputs[i].stage, view.windows[i]) } by {
+    prove every position: Point {
+      if view.windows[i].chunks.cell(position) is some(source) {
+        later.is_right(ChunkId { stage: inputs[i].stage, position }, source.value)
+      }
+    } by {
+      if view.windows[i].chunks.cell(position) is some(source) {
+        @stays_right(later, ChunkId { stage: inputs[i].stage, position }, source.value)
+      }
+    }
+  }
+}
+
+// A chunk has only one right content, since its job is given the same view each time.
+pub proof fn Stages.one_content(
+  self,
+  id: ChunkId,
+  a: Content<Tile, Thing>,
+  b: Content<Tile, Thing>,
+) {
+  require @is_right(id, a), @is_right(id, b)
+  decreases (id.stage, 1)
+
+  claim identical(a, b)
+
+  @unfold_right(id, a)
+  @unfold_right(id, b)
+  inputs = @outlines[id.stage].inputs
+  prove every for_a: View<Tile, Thing> {
+    if @makes(id, for_a, a) and @shows(inputs, for_a) { identical(a, b) }
+  } by {
+    prove every for_b: View<Tile, Thing> {
+      if @makes(id, for_b, b) and @shows(inputs, for_b) { identical(a, b) }
+    } by {
+      @one_view(id.stage, inputs, for_a, for_b)
+      unfold yields(@all[id.stage], @outlines[id.stage], id.position, for_a, a)
+      unfold yields(@all[id.stage], @outlines[id.stage], id.position, for_b, b)
+    }
+  }
+}
+
+// There's only one right view of an area. Its inputs are among the first `count` stages.
+pub proof fn Stages.one_view(
+  self,
+  count: Size,
+  inputs: [Input],
+  a: View<Tile, Thing>,
+  b: View<Tile, Thing>,
+) {
+  require every input in inputs { input.stage < count }
+  require a.area == b.area, @shows(inputs, a), @shows(inputs, b)
+  decreases (count, 0)
+
+  claim identical(a, b)
+
+  prove every i in 0..inputs.size { identical(a.windows[i], b.windows[i]) } by {
+    (in_a, in_b) = (a.windows[i].chunks, b.windows[i].chunks)
+    prove every position: Point { in_a.area.has(position) == in_b.area.has(position) }
+    prove in_a.area.covers(in_b.area) and in_b.area.covers(in_a.area)
+    prove every position: Point { identical(in_a.cell(position), in_b.cell(position)) } by {
+      if in_a.cell(position) is some(x) and in_b.cell(position) is some(y) {
+        @one_content(ChunkId { stage: inputs[i].stage, position }, x.value, y.value)
+      }
+    }
+
+    same_cells(in_a, in_b)
+  }
+
+  prove identical(a.windows, b.windows)
+}
