@@ -21,3 +21,11 @@ pub fn TileLayer.within(self, distance: Distance) -> Read {
 pub fn FeatureLayer.within(self, distance: Distance) -> Read {
   Read { layer: @name, kind: :features, distance }
 }
+
+pub spec fn is_each_once(reads: [Read]) -> Bool {
+  every j in 0..reads.size {
+    every i in 0..j {
+      reads[i].layer != reads[j].layer or reads[i].kind != reads[j].kind
+    }
+  }
+}

@@ -6,7 +6,7 @@ import ./chunk { Chunk, chunk_at, layer_seed }
 import ./features { Feature, FeatureSet, Placed, place }
 import ./geometry { Area, Point, is_square }
 import ./grid { Grid, same_cells }
-import ./layers { Kind, Read }
+import ./layers { Kind, Read, is_each_once }
 import ./plan { ChunkId, Input, Outline, is_made_from, is_read, reads_only_earlier }
 import ./problem { Problem, SetupError }
 import ./settle { Overlap, survivors }
@@ -70,21 +70,28 @@ pub fn Stages.refuse_duplicate(self, name: Str) fails SetupError {
 
 // Only the layers that are already there can be found, so reads never form a cycle.
 pub fn Stages.inputs(self, reads: [Read]) -> List<Input> fails SetupError {
-  claim if succeeds {
-    every input in result { input.stage < @all.size }
-  }
+  claim if succeeds { @declares(result, reads) }
+  claim succeeds
+    == (is_each_once(reads)
+      and every wanted in reads { @all.any(stage => stage.is_named(wanted.layer, wanted.kind)) })
 
   var inputs = List<Input>()
-  for wanted in reads {
-    stage = @all.find_last_where(
-      each => each.layer == wanted.layer and each.job.kind() == wanted.kind
-    ) else fail :unknown_layer(wanted.layer)
+  for done, wanted in reads {
+    invariant @declares(inputs, reads[..done])
+
+    stage = @all.find_last_where(each => each.is_named(wanted.layer, wanted.kind))
+      else fail :unknown_layer(wanted.layer)
 
     if inputs.any(input => input.stage == stage) { fail :read_twice(wanted.layer) }
     inputs.push(Input { stage, distance: wanted.distance })
   }
 
   inputs
+}
+
+// Returns what a chunk's generator is told about it.
+pub fn Stages.chunk(self, id: ChunkId) -> Chunk {
+  chunk_at(id.position, @outlines[id.stage].chunk_size, @all[id.stage].seed)
 }
 
 // Makes a chunk from those that it reads, which have to be in the store.
@@ -99,7 +106,7 @@ pub fn Stages.make(self, id: ChunkId, store: Store<Content<Tile, Thing>>) -> Con
   claim if succeeds { @is_right(id, result) }
 
   outline = @outlines[id.stage]
-  chunk = chunk_at(id.position, outline.chunk_size, @all[id.stage].seed)
+  chunk = @chunk(id)
   earlier = @view(outline.inputs, chunk.area, store)
   content = @all[id.stage].job.run(chunk, outline, earlier)
   prove yields(@all[id.stage], outline, id.position, earlier, content) by {
@@ -170,6 +177,10 @@ fn Stages.window(
     reach: outline.reach,
     chunks,
   }
+}
+
+pub fn Stage.is_named(self, layer: Str, kind: Kind) -> Bool {
+  @layer == layer and @job.kind() == kind
 }
 
 pub fn Job.kind(self) -> Kind {
@@ -255,4 +266,34 @@ pub spec fn Stages.is_window_on(self, input: Input, window: Window<Tile, Thing>)
     and window.distance == input.distance
     and window.chunk_size == @outlines[input.stage].chunk_size
     and window.reach == @outlines[input.stage].reach
+}
+
+// Whether each input is the last stage of the layer that its read names, at the read's distance.
+pub spec fn Stages.declares(self, inputs: [Input], reads: [Read]) -> Bool {
+  inputs.size == reads.size and is_each_once(reads) and every i, wanted in reads {
+    @is_last_of(inputs[i].stage, wanted.layer, wanted.kind)
+      and inputs[i].distance == wanted.distance
+  }
+}
+
+pub spec fn Stages.is_last_of(self, stage: Int, layer: Str, kind: Kind) -> Bool {
+  0 <= stage < @all.size
+    and @all[stage].is_named(layer, kind)
+    and every later in stage + 1..@all.size { not @all[later].is_named(layer, kind) }
+}
+
+// Whether there's a stage at this index, with just these settings.
+pub spec fn Stages.has_at(
+  self,
+  stage: Int,
+  layer: Str,
+  chunk_size: Int,
+  reach: Int,
+  job: Job<Tile, Thing>,
+) -> Bool {
+  0 <= stage < @all.size
+    and @all[stage].layer == layer
+    and identical(@all[stage].job, job)
+    and @outlines[stage].chunk_size == chunk_size
+    and @outlines[stage].reach == reach
 }

@@ -76,6 +76,13 @@ pub spec fn Stages.is_start_of(self, other: Stages<Tile, Thing>) -> Bool {
   }
 }
 
+// Whether the others are these with more layers added, which have new names.
+pub spec fn Stages.grows_into(self, other: Stages<Tile, Thing>) -> Bool {
+  @is_start_of(other) and every i in @all.size..other.all.size {
+    every stage in @all { stage.layer != other.all[i].layer }
+  }
+}
+
 // `is_right`, in terms of `shows`.
 proof fn Stages.unfold_right(self, id: ChunkId, content: Content<Tile, Thing>) {
   claim @is_right(id, content)
@@ -193,4 +200,15 @@ pub proof fn Stages.one_view(
   }
 
   prove identical(a.windows, b.windows)
+}
+
+// A view of some inputs can be read just as far as they were declared.
+pub proof fn Stages.gives_declared(self, inputs: [Input], reads: [Read], view: View<Tile, Thing>) {
+  require @declares(inputs, reads), @frames(inputs, view)
+
+  claim view.allows_just(reads)
+
+  prove every i, wanted in reads {
+    identical(view.window_on(wanted.layer, wanted.kind), view.windows[i])
+  }
 }

@@ -6,7 +6,7 @@ import ./geometry {
   Area, ChunkSize, Distance, Point, chunk_of, chunks_under, is_in_chunk, is_square,
 }
 import ./grid { Grid }
-import ./layers { FeatureLayer, Kind, TileLayer }
+import ./layers { FeatureLayer, Kind, Read, TileLayer }
 import ./problem { Problem }
 
 // What one chunk holds.
@@ -206,6 +206,24 @@ pub spec fn View.may_read(self, layer: Str, kind: Kind, area: Area) -> Bool {
     and @area.top - area.top <= window.distance
     and area.right - @area.right <= window.distance
     and area.bottom - @area.bottom <= window.distance
+}
+
+// Whether the view allows the reads that were declared, and no others.
+internal spec fn View.allows_just(self, reads: [Read]) -> Bool {
+  every layer: Text {
+    every kind: Kind {
+      every area: Area {
+        @may_read(layer, kind, area) == any declared in reads {
+          declared.layer == layer
+            and declared.kind == kind
+            and @area.left - declared.distance <= area.left
+            and area.right <= @area.right + declared.distance
+            and @area.top - declared.distance <= area.top
+            and area.bottom <= @area.bottom + declared.distance
+        }
+      }
+    }
+  }
 }
 
 internal spec fn View.window_on(self, layer: Str, kind: Kind) -> Window<Tile, Thing>? {

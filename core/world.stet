@@ -2,9 +2,9 @@
 
 part world_laws
 
-import ./chunk { Chunk }
+import ./chunk { Chunk, layer_seed }
 import ./features { Feature }
-import ./geometry { Area, ChunkSize, Distance }
+import ./geometry { Area, ChunkSize, Distance, Point }
 import ./grid { Grid }
 import ./layers { FeatureLayer, Read, TileLayer }
 import ./plan {
@@ -29,10 +29,14 @@ pub type World<Tile: Owned, Thing: Owned> {
   claim @stages.are_sound(@store)
   claim every id: ChunkId { @store.holds(id) == holds_by(@viewers, id) }
   claim every viewer, _ in @viewers { viewer.number < @viewers_added }
+  claim every _, watch in @viewers { @stages.declares(watch.inputs, watch.reads) }
+
+  // A stage's seed comes from the world's seed and its layer's name, and from nothing else.
+  claim every stage in @stages.all { stage.seed == layer_seed(@seed, stage.layer) }
 
   // Only adding a layer changes the layers, and it leaves those that were there as they were.
   claim every pub method except [add_tiles, add_features] { identical(@stages, old @stages) }
-  claim every pub method { (old @stages).is_start_of(@stages) and @seed == old @seed }
+  claim every pub method { (old @stages).grows_into(@stages) and @seed == old @seed }
 
   // Only looking and leaving change what a viewer needs.
   claim every pub method except [look, remove_viewer] {
@@ -44,7 +48,7 @@ pub type World<Tile: Owned, Thing: Owned> {
 pub type Viewer { number: Int }
 
 // What a viewer reads, and the chunks that it needs where it last looked.
-type Watch { inputs: List<Input>, plan: Plan = [] }
+type Watch { reads: ProofOnly<List<Read>>, inputs: List<Input>, plan: Plan = [] }
 
 pub fn World.new(seed: u64) -> World<Tile, Thing> {
   World { seed, stages: Stages.new(), store: Store.new() }
@@ -58,6 +62,15 @@ pub fn World.add_tiles(
   take generate: fn(Chunk, View<Tile, Thing>) -> Grid<Tile> fails Problem,
   reads: [Read] = [],
 ) fails SetupError {
+  spec first = old @stages.all.size
+
+  claim if fails { identical(self, old self) }
+  claim if succeeds {
+    @stages.has_at(first, layer.name, chunk_size, 0, :fill(generate))
+      and (old @stages).declares(@stages.outlines[first].inputs, reads)
+      and @stages.all.size == first + 1
+  }
+
   @stages.refuse_duplicate(layer.name)
   outline = Outline { chunk_size, reach: 0, inputs: @stages.inputs(reads) }
   @stages.add(@seed, layer.name, outline, :fill(generate))
@@ -73,6 +86,17 @@ pub fn World.add_features(
   reach: Distance = 0,
   take overlap: Overlap<Thing> = :settle,
 ) fails SetupError {
+  spec first = old @stages.all.size
+
+  claim if fails { identical(self, old self) }
+  claim if succeeds {
+    @stages.has_at(first, layer.name, chunk_size, reach, :propose(generate))
+      and (old @stages).declares(@stages.outlines[first].inputs, reads)
+      and @stages.all.size == first + if overlap is :allow { 1 } else { 2 }
+      and (overlap is :allow
+        or @stages.has_at(first + 1, layer.name, chunk_size, reach, :settle(overlap)))
+  }
+
   @stages.refuse_duplicate(layer.name)
   outline = Outline { chunk_size, reach, inputs: @stages.inputs(reads) }
   @stages.add(@seed, layer.name, outline, :propose(generate))
@@ -92,13 +116,16 @@ pub fn World.add_features(
 // Adds a viewer of some of the layers. It needs no chunks until it looks somewhere.
 pub fn World.add_viewer(edit self, reads: [Read]) -> Viewer fails SetupError {
   claim if succeeds {
-    not (old @viewers).has(result) and @viewers.get(result) is some(watch) and watch.plan.is_empty()
+    not (old @viewers).has(result)
+      and @viewers.get(result) is some(watch)
+      and watch.reads == reads
+      and watch.plan.is_empty()
   }
 
   claim every other, _ in @viewers { (old @viewers).has(other) or (succeeds and other == result) }
 
   viewer = Viewer { number: @viewers_added }
-  @viewers[viewer] = Watch { inputs: @stages.inputs(reads) }
+  @viewers[viewer] = Watch { reads: proof_only(reads), inputs: @stages.inputs(reads) }
   @viewers_added += 1
   viewer
 }
@@ -120,6 +147,7 @@ pub fn World.look(edit self, viewer: Viewer, area: Area) -> View<Tile, Thing> fa
   claim if succeeds {
     (old @viewers).get(viewer) is some(before)
       and @viewers.get(viewer) is some(after)
+      and after.reads == before.reads
       and after.inputs == before.inputs
       and is_exact(after.plan, @stages.outlines, before.inputs, area)
   }
@@ -128,6 +156,7 @@ pub fn World.look(edit self, viewer: Viewer, area: Area) -> View<Tile, Thing> fa
     result.area == area and @stages.shows(@viewers[viewer].inputs, result)
   }
 
+  claim if succeeds { result.allows_just(@viewers[viewer].reads) }
   claim if fails { identical(@viewers, old @viewers) }
   claim every other: Viewer {
     other == viewer or identical(@viewers.get(other), (old @viewers).get(other))
@@ -142,7 +171,9 @@ pub fn World.look(edit self, viewer: Viewer, area: Area) -> View<Tile, Thing> fa
     @viewers[viewer].plan = plan
   }
 
-  @stages.view(watch.inputs, area, @store)
+  view = @stages.view(watch.inputs, area, @store)
+  proof @stages.gives_declared(watch.inputs, watch.reads, view)
+  view
 }
 
 // Returns how many chunks are in memory. A layer that settles overlaps has one chunk for the

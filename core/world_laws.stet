@@ -23,14 +23,37 @@ pub fn history_is_ignored<Tile: Owned, Thing: Owned>(
   in_b: Viewer,
   area: Area,
 ) -> ProofOnly<Bool> fails LookError {
-  proved require a.stages.is_start_of(b.stages)
-  proved require a.viewers.get(in_a)?.inputs == b.viewers.get(in_b)?.inputs
+  proved require a.stages.grows_into(b.stages)
+  proved require a.viewers.get(in_a) is some(one)
+    and b.viewers.get(in_b) is some(other)
+    and one.reads == other.reads
 
   claim if succeeds { result }
 
   (seen_in_a, seen_in_b) = (a.look(in_a, area), b.look(in_b, area))
   spec inputs = a.viewers[in_a].inputs
+  prove b.stages.declares(inputs, a.viewers[in_a].reads)
+  prove inputs == b.viewers[in_b].inputs
   proof a.stages.still_shows(b.stages, a.stages.all.size, inputs, seen_in_a)
   proof b.stages.one_view(a.stages.all.size, inputs, seen_in_a, seen_in_b)
   proof_only(identical(seen_in_a, seen_in_b))
+}
+
+// A chunk's seeds depend only on the world's seed, its layer's name and its position. They don't
+// depend on the other layers, or on its own layer's settings.
+pub proof fn seeds_ignore_the_rest<Tile: Owned, Thing: Owned>(
+  a: World<Tile, Thing>,
+  in_a: Size,
+  b: World<Tile, Thing>,
+  in_b: Size,
+  position: Point,
+  point: Point,
+) {
+  require in_a < a.stages.all.size, in_b < b.stages.all.size
+  require a.seed == b.seed, a.stages.all[in_a].layer == b.stages.all[in_b].layer
+
+  claim if a.stages.chunk(ChunkId { stage: in_a, position }) returns one
+      and b.stages.chunk(ChunkId { stage: in_b, position }) returns other {
+    one.seed == other.seed and one.seed_at(point) == other.seed_at(point)
+  }
 }
