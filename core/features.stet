@@ -117,3 +117,21 @@ pub spec fn has_distinct_ids<Thing: Owned>(features: [Frozen<Placed<Thing>>]) ->
     every i in 0..j { features[i].id != features[j].id }
   }
 }
+
+// Whether a chunk's features are just those that its generator proposed, in any order.
+pub spec fn are_placed<Thing: Owned>(
+  features: [Frozen<Placed<Thing>>],
+  chunk: Chunk,
+  proposed: [Feature<Thing>],
+) -> Bool {
+  features.size == proposed.size and every index, feature in proposed {
+    any placed in features {
+      placed.id.owner == chunk.position
+        and placed.id.index == index
+        and placed.anchor == feature.anchor
+        and placed.area == feature.area
+        and placed.priority == feature.priority
+        and identical(placed.thing, feature.thing)
+    }
+  }
+}

@@ -35,16 +35,7 @@ pub fn survivors<Tile: Owned, Thing: Owned>(
   position: Point,
   overlap: Overlap<Thing>,
 ) -> List<Frozen<Placed<Thing>>> {
-  spec proposed = proposals.features_at(position)
-
-  claim has_distinct_ids(result)
-  claim every kept in result {
-    proposed.any(feature => identical(feature, kept)) and not has_victor(kept, proposals, overlap)
-  }
-
-  claim every feature in proposed {
-    has_victor(feature, proposals, overlap) or result.any(kept => identical(feature, kept))
-  }
+  claim are_survivors(result, proposals, position, overlap) and has_distinct_ids(result)
 
   proposals.features_of(position).all.filter(feature => not is_beaten(feature, proposals, overlap))
 }
@@ -77,8 +68,23 @@ fn is_beaten<Tile: Owned, Thing: Owned>(
   false
 }
 
+pub spec fn are_survivors<Tile: Owned, Thing: Owned>(
+  kept: [Frozen<Placed<Thing>>],
+  proposals: Window<Tile, Thing>,
+  position: Point,
+  overlap: Overlap<Thing>,
+) -> Bool {
+  proposed = proposals.features_at(position)
+  every each in kept {
+    proposed.any(feature => identical(feature, each)) and not has_victor(each, proposals, overlap)
+  }
+    and every feature in proposed {
+      has_victor(feature, proposals, overlap) or kept.any(each => identical(feature, each))
+    }
+}
+
 // Whether a feature is beaten by any proposal of any chunk that can reach it.
-spec fn has_victor<Tile: Owned, Thing: Owned>(
+pub spec fn has_victor<Tile: Owned, Thing: Owned>(
   feature: Placed<Thing>,
   proposals: Window<Tile, Thing>,
   overlap: Overlap<Thing>,

@@ -1,17 +1,17 @@
 // A world's layers, as the stages that make their chunks. Nothing here changes when a viewer looks.
 
-part stages_proofs
+part stages_proofs, features_proofs
 
 import ./chunk { Chunk, chunk_at, layer_seed }
-import ./features { Feature, FeatureSet, Placed, place }
+import ./features { Feature, FeatureSet, Placed, are_placed, place }
 import ./geometry { Area, Point, is_square }
 import ./grid { Grid, same_cells }
 import ./layers { Kind, Read, is_each_once }
 import ./plan { ChunkId, Input, Outline, is_made_from, is_read, reads_only_earlier }
 import ./problem { Problem, SetupError }
-import ./settle { Overlap, survivors }
+import ./settle { Overlap, are_survivors, beats, has_victor, survivors }
 import ./store { Store }
-import ./view { Content, View, Window, belongs_to, view_of }
+import ./view { Content, View, Window, belongs_to, can_reach, view_of }
 
 // Both lists have an item for each stage, in the order that the stages were added.
 pub type Stages<Tile: Owned, Thing: Owned> {
@@ -195,6 +195,16 @@ fn Job.run(self, chunk: Chunk, outline: Outline, earlier: View<Tile, Thing>) -> 
     fails Problem {
   claim if succeeds and @is_ready(chunk, outline, earlier) {
     result.fits(@kind(), chunk.position, outline.chunk_size, outline.reach)
+  }
+
+  // A chunk holds just what its generator returned, or just the proposals that weren't beaten.
+  claim if succeeds {
+    match self {
+      :fill(generate) => result is :tiles(grid) and identical(grid, generate(chunk, earlier))
+      :propose(generate) => are_placed(result.all_features(), chunk, generate(chunk, earlier))
+      :settle(overlap) => earlier.windows.first() is some(proposals)
+        and are_survivors(result.all_features(), proposals, chunk.position, overlap)
+    }
   }
 
   match self {

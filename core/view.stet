@@ -250,6 +250,10 @@ pub spec fn Content.all_features(self) -> [Frozen<Placed<Thing>>] {
   if self is :features(set) { set.all } else { [] }
 }
 
+pub spec fn Content.has(self, feature: Placed<Thing>) -> Bool {
+  @all_features().any(each => identical(each.value, feature))
+}
+
 pub spec fn Window.has(self, feature: Placed<Thing>) -> Bool {
   @features_at(feature.id.owner).any(each => identical(each.value, feature))
 }

@@ -3,7 +3,7 @@
 part world_laws
 
 import ./chunk { Chunk, layer_seed }
-import ./features { Feature }
+import ./features { Feature, Placed }
 import ./geometry { Area, ChunkSize, Distance, Point }
 import ./grid { Grid }
 import ./layers { FeatureLayer, Read, TileLayer }
@@ -12,7 +12,7 @@ import ./plan {
   plan_for,
 }
 import ./problem { LookError, Problem, SetupError }
-import ./settle { Overlap }
+import ./settle { Overlap, beats }
 import ./stages { Stages }
 import ./store { Store }
 import ./view { Content, View }

@@ -57,3 +57,69 @@ pub proof fn seeds_ignore_the_rest<Tile: Owned, Thing: Owned>(
     one.seed == other.seed and one.seed_at(point) == other.seed_at(point)
   }
 }
+
+// A viewer finds just those features of the whole endless layer that overlap its area. So none is
+// lost at a seam, and any two viewers agree on a feature that touches both of their areas.
+pub fn features_seen<Tile: Owned, Thing: Owned + Copy>(
+  edit world: World<Tile, Thing>,
+  viewer: Viewer,
+  area: Area,
+  layer: FeatureLayer,
+  stage: Size,
+) -> List<Placed<Thing>> fails LookError | Problem {
+  proved require world.stages.is_last_of(stage, layer.name, :features)
+
+  claim identical(world.stages, old world.stages)
+  claim if succeeds {
+    every feature: Placed<Thing> {
+      result.any(each => identical(each, feature))
+        == (world.stages.has_feature(stage, feature) and feature.area.overlaps(area))
+    }
+  }
+
+  view = world.look(viewer, area)
+  found = view.features(layer, area)
+  spec watch = world.viewers[viewer]
+  proof world.stages.finds_all(watch.inputs, watch.reads, view, stage, layer.name, area, found)
+  found.map(feature => copy feature)
+}
+
+// Whoever looks at a settled layer, and wherever, no feature that's seen beats another that's seen.
+// Under the default rule, no two of them overlap.
+pub fn rivals_are_never_both_seen<Tile: Owned, Thing: Owned + Copy>(
+  edit world: World<Tile, Thing>,
+  one: Viewer,
+  here: Area,
+  other: Viewer,
+  there: Area,
+  layer: FeatureLayer,
+  stage: Size,
+  overlap: Overlap<Thing>,
+) -> (List<Placed<Thing>>, List<Placed<Thing>>) fails LookError | Problem {
+  proved require world.stages.is_last_of(stage, layer.name, :features)
+  proved require identical(world.stages.all[stage].job, :settle(overlap))
+
+  claim if succeeds {
+    every a in result.0 {
+      every b in result.1 {
+        not beats(a, b, overlap)
+          and not beats(b, a, overlap)
+          and (overlap is not :settle or identical(a, b) or not a.area.overlaps(b.area))
+      }
+    }
+  }
+
+  first = features_seen(edit world, one, here, layer, stage)
+  second = features_seen(edit world, other, there, layer, stage)
+  prove every a in first {
+    every b in second {
+      not beats(a, b, overlap) and not beats(b, a, overlap) and (a.id != b.id or identical(a, b))
+    }
+  } by {
+    world.stages.has_no_clash(stage, overlap, a, b)
+    world.stages.has_no_clash(stage, overlap, b, a)
+    if a.id == b.id { world.stages.has_unique_ids(stage, a, b) }
+  }
+
+  (first, second)
+}
