@@ -35,6 +35,11 @@ pub fn Area.around(center: Point, distance: Distance) -> Area {
 
 // Returns the smallest area that has both points.
 pub fn Area.between(a: Point, b: Point) -> Area {
+  claim result.has(a) and result.has(b)
+  claim every other: Area {
+    if other.has(a) and other.has(b) { other.covers(result) }
+  }
+
   Area { left: min(a.x, b.x), top: min(a.y, b.y), right: max(a.x, b.x), bottom: max(a.y, b.y) }
 }
 
@@ -69,6 +74,9 @@ pub fn Area.overlaps(self, other: Area) -> Bool {
 
 // Returns the area with a margin added on every side.
 pub fn Area.grown(self, margin: Distance) -> Area {
+  claim @left - result.left == margin and result.right - @right == margin
+  claim @top - result.top == margin and result.bottom - @bottom == margin
+
   Area {
     left: @left - margin,
     top: @top - margin,

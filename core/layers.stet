@@ -15,10 +15,14 @@ pub type Kind = tiles | features
 pub data Read { layer: Text, kind: Kind, distance: Distance }
 
 pub fn TileLayer.within(self, distance: Distance) -> Read {
+  claim result.layer == @name and result.kind == :tiles and result.distance == distance
+
   Read { layer: @name, kind: :tiles, distance }
 }
 
 pub fn FeatureLayer.within(self, distance: Distance) -> Read {
+  claim result.layer == @name and result.kind == :features and result.distance == distance
+
   Read { layer: @name, kind: :features, distance }
 }
 

@@ -122,6 +122,14 @@ pub proof fn no_unfair_loss(a: Placed<Int>, b: Placed<Int>, overlap: Overlap<Int
   }
 }
 
+// A layer's own test only decides between overlapping features, and is asked about the stronger
+// one first.
+pub proof fn own_test_decides(a: Placed<Int>, b: Placed<Int>, overlap: Overlap<Int>) {
+  claim if overlap is :settle_if(clash) and beats(a, b, :settle) and clash(a, b) returns clashes {
+    beats(a, b, overlap) == clashes
+  }
+}
+
 // A feature that `place` accepts belongs to a chunk that's searched for any area that it overlaps.
 pub proof fn owner_is_searched(
   owner: Point,

@@ -213,16 +213,37 @@ fn Job.run(self, chunk: Chunk, outline: Outline, earlier: View<Tile, Thing>) -> 
       if grid.area != chunk.area { fail :wrong_area(grid.area, chunk.area) }
       :tiles(grid)
     }
-    :propose(generate) => {
-      placed = place(chunk, outline.reach, generate(chunk, earlier))
-
-      var shared = List<Frozen<Placed<Thing>>>()
-      for feature in take placed { shared.push(Frozen.of(feature)) }
-      :features(FeatureSet.new(shared))
-    }
-    :settle(overlap) =>
-      :features(FeatureSet.new(survivors(earlier.windows[0], chunk.position, overlap)))
+    :propose(generate) => :features(accepted(chunk, outline, generate(chunk, earlier)))
+    :settle(overlap) => :features(settled(earlier.windows[0], chunk.position, overlap))
   }
+}
+
+fn accepted<Thing: Owned>(
+  chunk: Chunk,
+  outline: Outline,
+  take proposed: List<Feature<Thing>>,
+) -> FeatureSet<Thing> fails Problem {
+  claim if succeeds { are_placed(result.all, chunk, proposed) }
+  claim if succeeds and is_square(chunk.area, chunk.position, outline.chunk_size) {
+    every feature in result.all {
+      belongs_to(feature, chunk.position, outline.chunk_size, outline.reach)
+    }
+  }
+
+  placed = place(chunk, outline.reach, proposed)
+  var shared = List<Frozen<Placed<Thing>>>()
+  for feature in take placed { shared.push(Frozen.of(feature)) }
+  FeatureSet.new(shared)
+}
+
+fn settled<Tile: Owned, Thing: Owned>(
+  proposals: Window<Tile, Thing>,
+  position: Point,
+  overlap: Overlap<Thing>,
+) -> FeatureSet<Thing> {
+  claim are_survivors(result.all, proposals, position, overlap)
+
+  FeatureSet.new(survivors(proposals, position, overlap))
 }
 
 spec fn Job.is_ready(self, chunk: Chunk, outline: Outline, earlier: View<Tile, Thing>) -> Bool {

@@ -96,7 +96,9 @@ pub fn View.features(self, layer: FeatureLayer, area: Area) -> List<read Placed<
   claim if succeeds {
     every j in 0..result.size {
       every i in 0..j {
-        outranks(result[i], result[j]) and result[i].id != result[j].id
+        outranks(result[i], result[j])
+          and result[i].priority >= result[j].priority
+          and result[i].id != result[j].id
       }
     }
   }
@@ -293,8 +295,7 @@ pub spec fn Window.is_sound(self) -> Bool {
 // anchored in it and stay within reach.
 pub spec fn Content.fits(self, kind: Kind, position: Point, size: Int, reach: Int) -> Bool {
   match self {
-    :tiles(grid) => kind is :tiles
-      and every point: Point { grid.area.has(point) == is_in_chunk(point, position, size) }
+    :tiles(grid) => kind is :tiles and is_square(grid.area, position, size)
     :features(set) => kind is :features
       and every feature in set.all { belongs_to(feature, position, size, reach) }
   }
