@@ -118,6 +118,17 @@ pub spec fn has_distinct_ids<Thing: Owned>(features: [Frozen<Placed<Thing>>]) ->
   }
 }
 
+// Whether each feature is anchored in the chunk, and stays within reach of it.
+pub spec fn are_own<Thing: Owned>(chunk: Chunk, reach: Int, proposed: [Feature<Thing>]) -> Bool {
+  every feature in proposed {
+    chunk.area.has(feature.anchor)
+      and chunk.area.left - reach <= feature.area.left
+      and feature.area.right <= chunk.area.right + reach
+      and chunk.area.top - reach <= feature.area.top
+      and feature.area.bottom <= chunk.area.bottom + reach
+  }
+}
+
 // Whether a chunk's features are just those that its generator proposed, in any order.
 pub spec fn are_placed<Thing: Owned>(
   features: [Frozen<Placed<Thing>>],

@@ -3,7 +3,7 @@
 part stages_proofs, features_proofs
 
 import ./chunk { Chunk, chunk_at, layer_seed }
-import ./features { Feature, FeatureSet, Placed, are_placed, place }
+import ./features { Feature, FeatureSet, Placed, are_own, are_placed, place }
 import ./geometry { Area, Point, is_square }
 import ./grid { Grid, same_cells }
 import ./layers { Kind, Read, is_each_once }
@@ -104,11 +104,16 @@ pub fn Stages.make(self, id: ChunkId, store: Store<Content<Tile, Thing>>) -> Con
   proved require @are_sound(store)
 
   claim if succeeds { @is_right(id, result) }
+  claim if fails { not @can_make(id) }
 
   outline = @outlines[id.stage]
   chunk = @chunk(id)
   earlier = @view(outline.inputs, chunk.area, store)
-  content = @all[id.stage].job.run(chunk, outline, earlier)
+  content = @all[id.stage].job.run(chunk, outline, earlier) catch problem {
+    proof @never_made(id, earlier)
+    fail problem
+  }
+
   prove yields(@all[id.stage], outline, id.position, earlier, content) by {
     unfold yields(@all[id.stage], outline, id.position, earlier, content)
   }
@@ -197,6 +202,21 @@ fn Job.run(self, chunk: Chunk, outline: Outline, earlier: View<Tile, Thing>) -> 
     result.fits(@kind(), chunk.position, outline.chunk_size, outline.reach)
   }
 
+  // It only fails if the generator does, or returns something that isn't the chunk's own.
+  claim if self is :fill(generate)
+      and generate(chunk, earlier) returns grid
+      and grid.area == chunk.area {
+    succeeds
+  }
+
+  claim if self is :propose(generate)
+      and generate(chunk, earlier) returns proposed
+      and are_own(chunk, outline.reach, proposed) {
+    succeeds
+  }
+
+  claim if self is :settle(_) { succeeds }
+
   // A chunk holds just what its generator returned, or just the proposals that weren't beaten.
   claim if succeeds {
     match self {
@@ -223,6 +243,7 @@ fn accepted<Thing: Owned>(
   outline: Outline,
   take proposed: List<Feature<Thing>>,
 ) -> FeatureSet<Thing> fails Problem {
+  claim succeeds == are_own(chunk, outline.reach, proposed)
   claim if succeeds { are_placed(result.all, chunk, proposed) }
   claim if succeeds and is_square(chunk.area, chunk.position, outline.chunk_size) {
     every feature in result.all {

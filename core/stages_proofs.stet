@@ -22,6 +22,10 @@ pub spec fn Stages.is_right(self, id: ChunkId, content: Content<Tile, Thing>) ->
   }
 }
 
+pub spec fn Stages.can_make(self, id: ChunkId) -> Bool {
+  any content: Content<Tile, Thing> { @is_right(id, content) }
+}
+
 // Whether a view has just these inputs, and the right content in each of its chunks.
 pub spec fn Stages.shows(self, inputs: [Input], view: View<Tile, Thing>) -> Bool {
   @frames(inputs, view) and every i, input in inputs { @is_filled(input.stage, view.windows[i]) }
@@ -168,6 +172,27 @@ pub proof fn Stages.one_content(
       @one_view(id.stage, inputs, for_a, for_b)
       unfold yields(@all[id.stage], @outlines[id.stage], id.position, for_a, a)
       unfold yields(@all[id.stage], @outlines[id.stage], id.position, for_b, b)
+    }
+  }
+}
+
+// If a chunk's job fails once, it would fail after any other history too.
+proof fn Stages.never_made(self, id: ChunkId, earlier: View<Tile, Thing>) {
+  require id.stage < @all.size, is_square(earlier.area, id.position, @outlines[id.stage].chunk_size)
+  require @shows(@outlines[id.stage].inputs, earlier)
+  require every content: Content<Tile, Thing> {
+    not yields(@all[id.stage], @outlines[id.stage], id.position, earlier, content)
+  }
+
+  claim not @can_make(id)
+
+  inputs = @outlines[id.stage].inputs
+  prove every content: Content<Tile, Thing> { not @is_right(id, content) } by {
+    @unfold_right(id, content)
+    prove every other: View<Tile, Thing> {
+      not (@makes(id, other, content) and @shows(inputs, other))
+    } by {
+      @one_view(id.stage, inputs, earlier, other)
     }
   }
 }

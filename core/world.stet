@@ -157,6 +157,16 @@ pub fn World.look(edit self, viewer: Viewer, area: Area) -> View<Tile, Thing> fa
   }
 
   claim if succeeds { result.allows_just(@viewers[viewer].reads) }
+
+  // It only fails for a reason, which doesn't depend on what's in memory.
+  claim (fails :unknown_viewer) == not (old @viewers).has(viewer)
+  claim if (old @viewers).get(viewer) is some(before)
+      and plan_for(@stages.outlines, before.inputs, area) returns some(plan) {
+    succeeds == every id: ChunkId {
+      if is_planned(plan, id) { @stages.can_make(id) }
+    }
+  }
+
   claim if fails { identical(@viewers, old @viewers) }
   claim every other: Viewer {
     other == viewer or identical(@viewers.get(other), (old @viewers).get(other))
@@ -196,6 +206,10 @@ fn hold_all<Tile: Owned, Thing: Owned>(
   }
 
   claim stages.are_sound(store)
+  claim if fails {
+    fails :chunk_failed(_, _, _) and any id in needed { not stages.can_make(id) }
+  }
+
   claim every id: ChunkId {
     store.holds(id) == (old store).holds(id) + if succeeds { needed.count_of(id) } else { 0 }
   }
