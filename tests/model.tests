@@ -218,17 +218,24 @@ fn Tour.add_layer(edit self) {
   add_last(edit @world, @recipes[..@layers])
 }
 
-fn compare_with_model(recipes: [Recipe], layers_at_first: Int, seed: u64, steps: Steps) {
+fn compare_with_model(
+  recipes: [Recipe],
+  layers_at_first: Int,
+  seed: u64,
+  steps: Steps,
+  origin: Point = Point { x: 0, y: 0 },
+) {
   var tour = Tour.new(recipes, layers_at_first, seed), model = Model { seed, recipes: copy recipes }
   var needs_of = Map<Who, Set<Need>>(), needed = Set<Need>()
   for step in steps {
     var made = tour.world.chunks_made
     match step {
       :look(who, place) => {
-        outcome = tour.look(who, place.area())
+        area = Area(origin.x + place.x, origin.y + place.y, place.width, place.height)
+        outcome = tour.look(who, area)
         layers = tour.viewers[who].1
         var needs = Set<Need>()
-        model.add_needs(edit needs, layers, distances_of(who), place.area())
+        model.add_needs(edit needs, layers, distances_of(who), area)
         missing = needs.difference(needed)
         faults = model.first_faults(needs)
         if faults.first() is some(fault) {
@@ -245,7 +252,7 @@ fn compare_with_model(recipes: [Recipe], layers_at_first: Int, seed: u64, steps:
 
           made = tour.world.chunks_made
         } else {
-          expect outcome == :saw(model.seen(layers, distances_of(who), place.area()))
+          expect outcome == :saw(model.seen(layers, distances_of(who), area))
           made += missing.size
           needs_of[who] = needs
         }
@@ -278,6 +285,22 @@ test "it still agrees when generators fail, and layers are added on the way" (
   steps: Steps,
 ) {
   compare_with_model(recipes, layers_at_first, seed, steps)
+}
+
+// Near the edge, these leave room for all that a look can depend on.
+table Origin   | x: Int          | y: Int {
+  past_32_bits | 1 << 32         | -(1 << 32)
+  north_east   | (1 << 61) - 200 | 200 - (1 << 61)
+  south_west   | 200 - (1 << 61) | (1 << 61) - 200
+}
+
+test "it still agrees far from the origin" (
+  recipes: [Recipe; 3],
+  seed: u64,
+  steps: Steps,
+  origin: Origin,
+) {
+  compare_with_model(sound(recipes), 3, seed, steps, Point { x: origin.x, y: origin.y })
 }
 
 // Looks at an area after some steps, and in a new world. This doesn't depend on the model.

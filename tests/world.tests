@@ -1,4 +1,7 @@
-import strata { Area, Chunk, Feature, FeatureLayer, Grid, Point, Problem, TileLayer, View, World }
+import strata {
+  Area, Chunk, Distance, Feature, FeatureLayer, Grid, Overlap, Point, Problem, TileLayer, View,
+  World,
+}
 
 const ramp = TileLayer { name: "ramp" }
 const shifted = TileLayer { name: "shifted" }
@@ -106,4 +109,32 @@ test "the world works as far out as its edge, and says so beyond that" {
   far = Point { x: (1 << 61) - 100, y: 100 - (1 << 61) }
   expect world.look(viewer, Area.around(far, 5)).tile(shifted, far) == far.x + 3
   expect world.look(viewer, Area(Int.max_value(), 0, 1, 1)) fails :beyond_edge
+}
+
+// Its one feature covers all that the reach allows.
+fn make_sprawl(chunk: Chunk, _earlier: Earlier, reach: Distance) -> List<Feature<Text>> {
+  anchor = Point { x: chunk.area.left, y: chunk.area.top }
+  [Feature { anchor, area: chunk.area.grown(reach), thing: "" }]
+}
+
+// Returns how many features overlap the origin, when chunks are as large as they can be.
+fn count_sprawls(reach: Distance, distance: Distance, overlap: Overlap<Text>) -> Int? {
+  var world = World<Int, Text>.new(1)
+  world.add_features(huts, 1 << 60, make_sprawl(_, _, reach), reach: reach, overlap: overlap)
+  view = world.look(
+    world.add_viewer([huts.within(distance)]),
+    Area(0, 0, 1, 1),
+  ) catch :beyond_edge {
+    return none
+  }
+
+  view.features(huts, view.area).size
+}
+
+test count_sprawls {
+  1 << 60, 0, :allow             => 9
+  1 << 60, (1 << 60) - 1, :allow => 9
+  0, 1 << 60, :settle            => 1
+  1 << 60, 1 << 60, :allow       => none
+  1 << 60, 1 << 60, :settle      => none
 }
