@@ -23,7 +23,6 @@ pub proof fn Stages.is_in_its_owner(
   claim content.has(feature)
     == (feature.id.owner == id.position and @has_feature(id.stage, feature))
 
-  unfold @has_feature(id.stage, feature)
   prove every other: Content<Tile, Thing> {
     if @is_right(id, other) { identical(other, content) }
   } by {
@@ -36,8 +35,6 @@ proof fn Stages.is_within_reach(self, stage: Size, feature: Placed<Thing>) {
 
   claim stage < @all.size
     and belongs_to(feature, feature.id.owner, @outlines[stage].chunk_size, @outlines[stage].reach)
-
-  unfold @has_feature(stage, feature)
 }
 
 // A window has each feature of its stage that comes within its distance, and none that's made up.
@@ -55,7 +52,6 @@ proof fn Stages.window_has(
     window.has(feature)
   }
 
-  if @has_feature(input.stage, feature) { @is_within_reach(input.stage, feature) }
   if window.chunks.cell(feature.id.owner) is some(content) {
     @is_in_its_owner(
       ChunkId { stage: input.stage, position: feature.id.owner },
@@ -92,7 +88,6 @@ pub proof fn Stages.finds_all(
       == (@has_feature(stage, feature) and feature.area.overlaps(area))
   } by {
     if view.windows.find_where(each => each.kind == :features and each.layer == layer) is some(i) {
-      prove inputs[i].stage == stage
       @window_has(inputs[i], view.windows[i], view.area, feature)
     }
   }
@@ -104,7 +99,6 @@ pub proof fn Stages.has_unique_ids(self, stage: Size, a: Placed<Thing>, b: Place
 
   claim identical(a, b)
 
-  unfold @has_feature(stage, a)
   id = ChunkId { stage, position: a.id.owner }
   prove every content: Content<Tile, Thing> {
     if @is_right(id, content) and content.has(a) { identical(a, b) }
@@ -158,7 +152,6 @@ pub proof fn Stages.settles_as_the_whole_world(
     @window_has(inputs[0], proposals, earlier.area, feature)
     if @has_feature(id.stage - 1, feature) {
       @is_within_reach(id.stage - 1, feature)
-      prove proposals.has(feature)
       @sees_every_rival(inputs[0], proposals, earlier.area, feature, overlap)
     }
   }
@@ -187,14 +180,10 @@ proof fn Stages.sees_every_rival(
   } by {
     @window_has(input, window, area, rival)
     @is_within_reach(input.stage, rival)
-    prove window.has(rival)
-      and can_reach(rival.id.owner, window.chunk_size, window.reach, feature.area)
   }
 
   prove every owner: Point {
     every rival in window.features_at(owner) { @has_feature(input.stage, rival.value) }
-  } by {
-    @window_has(input, window, area, rival.value)
   }
 }
 
@@ -229,7 +218,6 @@ proof fn Stages.survivor_is_unbeaten(
     and @has_feature(stage - 1, feature)
     and not @is_beaten(stage - 1, feature, overlap)
 
-  unfold @has_feature(stage, feature)
   id = ChunkId { stage, position: feature.id.owner }
   prove every content: Content<Tile, Thing> {
     if @is_right(id, content) and content.has(feature) {

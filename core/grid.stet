@@ -17,12 +17,6 @@ pub fn Grid.new<T: Owned, E>(area: Area, cell_at: fn(Point) -> T fails E) -> Gri
   cells.reserve(area.width() * area.height())
   for y in area.top..=area.bottom {
     invariant cells.size == index_of(area, area.left, y)
-    invariant every point: Point {
-      if area.has(point) and point.y < y {
-        0 <= index_of(area, point.x, point.y) < cells.size
-          and identical(cells[index_of(area, point.x, point.y)], cell_at(point))
-      }
-    }
 
     for x in area.left..=area.right {
       invariant cells.size == index_of(area, x, y)

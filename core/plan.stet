@@ -30,7 +30,6 @@ pub fn plan_for(stages: [Outline], inputs: [Input], area: Area) -> Plan? {
   // A stage is only read by later ones, so its blocks are complete by the time that this gets to
   // it.
   for index, stage in reverse stages {
-    invariant plan.size == stages.size
     invariant every id: ChunkId {
       is_planned(plan, id)
         == (is_read(stages, inputs, area, id) or any reader: ChunkId {
@@ -41,7 +40,6 @@ pub fn plan_for(stages: [Outline], inputs: [Input], area: Area) -> Plan? {
     spec before = plan
     blocks = copy plan[index]
     for done, block in blocks {
-      invariant plan.size == stages.size
       invariant every id: ChunkId {
         is_planned(plan, id)
           == (is_planned(before, id)
@@ -57,28 +55,6 @@ pub fn plan_for(stages: [Outline], inputs: [Input], area: Area) -> Plan? {
         block_reads_as_its_chunks(stages, index, block, ground, id)
       }
     }
-
-    prove every id: ChunkId {
-      if id.stage >= index { is_planned(plan, id) == is_planned(before, id) }
-    }
-
-    prove every id: ChunkId {
-      if any i in 0..blocks.size { is_source(stages, index, blocks[i], id) } {
-        any reader: ChunkId {
-          reader.stage == index and is_planned(before, reader) and is_made_from(stages, reader, id)
-        }
-      }
-    }
-
-    prove every id: ChunkId {
-      every reader: ChunkId {
-        if reader.stage == index
-            and is_planned(before, reader)
-            and is_made_from(stages, reader, id) {
-          is_planned(plan, id)
-        }
-      }
-    }
   }
 
   plan
@@ -91,14 +67,8 @@ pub fn chunks_in(plan: Plan) -> List<ChunkId> {
 
   var ids = List<ChunkId>()
   for stage, blocks in plan {
-    invariant is_by_stage(ids) and every id in ids { id.stage < stage }
-    invariant every id: ChunkId {
-      ids.count_of(id) == if id.stage < stage { blocks_with(plan, id) } else { 0 }
-    }
-
     spec before = ids
     for done, block in blocks {
-      invariant is_by_stage(ids) and every id in ids { id.stage <= stage }
       invariant every id: ChunkId {
         ids.count_of(id)
           == before.count_of(id)
@@ -126,13 +96,6 @@ fn add_chunks(edit ids: List<ChunkId>, stage: Size, block: Area) {
   }
 
   for y in block.top..block.bottom + 1 {
-    invariant is_by_stage(ids) and every id in ids { id.stage <= stage }
-    invariant every id: ChunkId {
-      ids.count_of(id)
-        == (old ids).count_of(id)
-          + if id.stage == stage and is_before(id.position, block, block.left, y) { 1 } else { 0 }
-    }
-
     for x in block.left..block.right + 1 {
       invariant is_by_stage(ids) and every id in ids { id.stage <= stage }
       invariant every id: ChunkId {
@@ -161,13 +124,7 @@ fn add_inputs(edit plan: Plan, stages: [Outline], inputs: [Input], area: Area) {
     is_planned(plan, id) == (is_planned(old plan, id) or is_read(stages, inputs, area, id))
   }
 
-  for done, input in inputs {
-    invariant plan.size == old plan.size
-    invariant every id: ChunkId {
-      is_planned(plan, id)
-        == (is_planned(old plan, id) or is_read(stages, inputs[..done], area, id))
-    }
-
+  for input in inputs {
     add_block(edit plan[input.stage], stages[input.stage].chunks_read(area, input.distance))
   }
 }

@@ -114,12 +114,7 @@ pub fn Stages.make(self, id: ChunkId, store: Store<Content<Tile, Thing>>) -> Con
     fail problem
   }
 
-  prove yields(@all[id.stage], outline, id.position, earlier, content) by {
-    unfold yields(@all[id.stage], outline, id.position, earlier, content)
-  }
-
-  prove @makes(id, earlier, content) and @fits(id, content)
-  proof @unfold_right(id, content)
+  prove yields(@all[id.stage], outline, id.position, earlier, content)
   content
 }
 
@@ -161,18 +156,6 @@ fn Stages.window(
     store.get(ChunkId { stage: input.stage, position })
       else panic("the plan has every chunk that's read")
   })
-
-  prove every position: Point {
-    if chunks.area.has(position) {
-      store.get(ChunkId { stage: input.stage, position }) is not none
-    }
-  }
-
-  prove every position: Point {
-    if chunks.area.has(position) {
-      identical(chunks.cell(position), store.get(ChunkId { stage: input.stage, position }))
-    }
-  }
 
   Window {
     layer: stage.layer,

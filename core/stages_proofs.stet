@@ -93,8 +93,6 @@ proof fn Stages.unfold_right(self, id: ChunkId, content: Content<Tile, Thing>) {
     == (@fits(id, content) and any earlier: View<Tile, Thing> {
       @makes(id, earlier, content) and @shows(@outlines[id.stage].inputs, earlier)
     })
-
-  unfold @is_right(id, content)
 }
 
 // Adding layers never changes what's right for the earlier ones.
@@ -109,8 +107,6 @@ pub proof fn Stages.stays_right(
 
   claim later.is_right(id, content)
 
-  @unfold_right(id, content)
-  later.unfold_right(id, content)
   inputs = @outlines[id.stage].inputs
   prove every earlier: View<Tile, Thing> {
     if @makes(id, earlier, content) and @shows(inputs, earlier) {
@@ -160,6 +156,7 @@ pub proof fn Stages.one_content(
 
   claim identical(a, b)
 
+  // Each was made from some view, and the two views turn out to be the same.
   @unfold_right(id, a)
   @unfold_right(id, b)
   inputs = @outlines[id.stage].inputs
@@ -170,8 +167,6 @@ pub proof fn Stages.one_content(
       if @makes(id, for_b, b) and @shows(inputs, for_b) { identical(a, b) }
     } by {
       @one_view(id.stage, inputs, for_a, for_b)
-      unfold yields(@all[id.stage], @outlines[id.stage], id.position, for_a, a)
-      unfold yields(@all[id.stage], @outlines[id.stage], id.position, for_b, b)
     }
   }
 }
@@ -188,7 +183,6 @@ proof fn Stages.never_made(self, id: ChunkId, earlier: View<Tile, Thing>) {
 
   inputs = @outlines[id.stage].inputs
   prove every content: Content<Tile, Thing> { not @is_right(id, content) } by {
-    @unfold_right(id, content)
     prove every other: View<Tile, Thing> {
       not (@makes(id, other, content) and @shows(inputs, other))
     } by {
@@ -213,7 +207,6 @@ pub proof fn Stages.one_view(
 
   prove every i in 0..inputs.size { identical(a.windows[i], b.windows[i]) } by {
     (in_a, in_b) = (a.windows[i].chunks, b.windows[i].chunks)
-    prove every position: Point { in_a.area.has(position) == in_b.area.has(position) }
     prove in_a.area.covers(in_b.area) and in_b.area.covers(in_a.area)
     prove every position: Point { identical(in_a.cell(position), in_b.cell(position)) } by {
       if in_a.cell(position) is some(x) and in_b.cell(position) is some(y) {
@@ -223,8 +216,6 @@ pub proof fn Stages.one_view(
 
     same_cells(in_a, in_b)
   }
-
-  prove identical(a.windows, b.windows)
 }
 
 // A view of some inputs can be read just as far as they were declared.
@@ -232,8 +223,4 @@ pub proof fn Stages.gives_declared(self, inputs: [Input], reads: [Read], view: V
   require @declares(inputs, reads), @frames(inputs, view)
 
   claim view.allows_just(reads)
-
-  prove every i, wanted in reads {
-    identical(view.window_on(wanted.layer, wanted.kind), view.windows[i])
-  }
 }

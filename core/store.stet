@@ -57,10 +57,6 @@ pub fn Store.let_go(edit self, ids: [ChunkId]) {
       (@chunks.get(each)?.holds else 0) == (old self).holds(each) - ids[..done].count_of(each)
     }
 
-    invariant every each: ChunkId {
-      if @chunks.get(each) is some(loaded) { identical((old self).get(each), loaded.content) }
-    }
-
     edit loaded = @chunks[id]
     if loaded.holds == 1 { @chunks.swap_remove(id) } else { loaded.holds -= 1 }
   }

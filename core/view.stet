@@ -124,23 +124,11 @@ fn Window.overlapping(self, area: Area) -> List<read Placed<Thing>> {
       each.area.overlaps(area) and @has(each) and each.id.owner.y < y
     }
 
-    invariant every j in 0..found.size {
-      every i in 0..j { found[i].id != found[j].id }
-    }
-
-    invariant every owner: Point {
-      if owners.has(owner) and owner.y < y { is_searched(@features_at(owner), area, found) }
-    }
-
     for x in owners.left..owners.right + 1 {
       invariant every each in found {
         each.area.overlaps(area)
           and @has(each)
           and (each.id.owner.y < y or (each.id.owner.y == y and each.id.owner.x < x))
-      }
-
-      invariant every j in 0..found.size {
-        every i in 0..j { found[i].id != found[j].id }
       }
 
       invariant every owner: Point {
@@ -157,10 +145,6 @@ fn Window.overlapping(self, area: Area) -> List<read Placed<Thing>> {
           and every i in 0..before.size { identical(found[i], before[i]) }
         invariant every i in before.size..found.size {
           found[i].area.overlaps(area) and any k in 0..at { identical(nearby[k].value, found[i]) }
-        }
-
-        invariant every j in 0..found.size {
-          every i in 0..j { found[i].id != found[j].id }
         }
 
         invariant is_searched(nearby[..at], area, found)

@@ -215,7 +215,6 @@ fn hold_all<Tile: Owned, Thing: Owned>(
   }
 
   for at, id in needed {
-    invariant stages.are_sound(store)
     invariant every each: ChunkId {
       store.holds(each) == (old store).holds(each) + needed[..at].count_of(each)
     }

@@ -10,8 +10,6 @@ pub proof fn keeps_just_what_is_needed<Tile: Owned, Thing: Owned>(
 ) {
   claim (world.store.get(id) is not none)
     == any _, watch in world.viewers { is_planned(watch.plan, id) }
-
-  prove world.store.holds(id) == holds_by(world.viewers, id)
 }
 
 // Two worlds with the same layers give the same view of an area, whatever each has visited or
@@ -117,7 +115,6 @@ pub fn rivals_are_never_both_seen<Tile: Owned, Thing: Owned + Copy>(
     }
   } by {
     world.stages.has_no_clash(stage, overlap, a, b)
-    world.stages.has_no_clash(stage, overlap, b, a)
     if a.id == b.id { world.stages.has_unique_ids(stage, a, b) }
   }
 
