@@ -1,6 +1,6 @@
 // A value for each point of an area.
 
-import ./geometry { Area, Point }
+import ./geometry { Area, Point, is_before }
 
 pub type Grid<T: Owned> { pub readonly area: Area, cells: List<T> }
   claim @cells.size == index_of(@area, @area.left, @area.bottom + 1)
@@ -21,7 +21,7 @@ pub fn Grid.new<T: Owned, E>(area: Area, cell_at: fn(Point) -> T fails E) -> Gri
     for x in area.left..=area.right {
       invariant cells.size == index_of(area, x, y)
       invariant every point: Point {
-        if area.has(point) and (point.y < y or (point.y == y and point.x < x)) {
+        if is_before(point, area, x, y) {
           0 <= index_of(area, point.x, point.y) < cells.size
             and identical(cells[index_of(area, point.x, point.y)], cell_at(point))
         }

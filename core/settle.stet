@@ -146,7 +146,8 @@ pub proof fn owner_is_searched(
 }
 
 // Two chunks settle separately, each through a window of its own. If each window has the other
-// chunk's feature, and the two overlap, they can't both be kept.
+// chunk's feature, and the two overlap, they can't both be kept. `Stages.sees_every_rival` shows
+// that a world's windows do.
 pub proof fn never_both(
   a: Placed<Int>,
   b: Placed<Int>,

@@ -141,7 +141,6 @@ fn Stages.window(
   area: Area,
   store: Store<Content<Tile, Thing>>,
 ) -> Window<Tile, Thing> {
-  // The panic below is never reached.
   proved require every id: ChunkId {
     if is_read(@outlines, [input], area, id) { store.get(id) is not none }
   }
@@ -221,6 +220,7 @@ fn Job.run(self, chunk: Chunk, outline: Outline, earlier: View<Tile, Thing>) -> 
   }
 }
 
+// Returns a chunk's proposals, or fails if one of them isn't the chunk's own.
 fn accepted<Thing: Owned>(
   chunk: Chunk,
   outline: Outline,
@@ -240,6 +240,7 @@ fn accepted<Thing: Owned>(
   FeatureSet.new(shared)
 }
 
+// Returns the proposals of a chunk that survive.
 fn settled<Tile: Owned, Thing: Owned>(
   proposals: Window<Tile, Thing>,
   position: Point,
@@ -250,6 +251,7 @@ fn settled<Tile: Owned, Thing: Owned>(
   FeatureSet.new(survivors(proposals, position, overlap))
 }
 
+// Whether a job is given a chunk of its stage's size, and if it settles, the proposals to settle.
 spec fn Job.is_ready(self, chunk: Chunk, outline: Outline, earlier: View<Tile, Thing>) -> Bool {
   is_square(chunk.area, chunk.position, outline.chunk_size)
     and (self is not :settle(_)
@@ -288,6 +290,7 @@ pub spec fn Stages.fits(self, id: ChunkId, content: Content<Tile, Thing>) -> Boo
     )
 }
 
+// Whether every chunk in the store holds what it should.
 pub spec fn Stages.are_sound(self, store: Store<Content<Tile, Thing>>) -> Bool {
   every id: ChunkId {
     if store.get(id) is some(content) { @is_right(id, content.value) }

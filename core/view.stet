@@ -3,7 +3,7 @@
 
 import ./features { FeatureSet, Placed, outranks }
 import ./geometry {
-  Area, ChunkSize, Distance, Point, chunk_of, chunks_under, is_in_chunk, is_square,
+  Area, ChunkSize, Distance, Point, chunk_of, chunks_under, is_before, is_in_chunk, is_square,
 }
 import ./grid { Grid }
 import ./layers { FeatureLayer, Kind, Read, TileLayer }
@@ -88,7 +88,6 @@ pub fn View.features(self, layer: FeatureLayer, area: Area) -> List<read Placed<
   from self
 
   claim succeeds == @may_read(layer.name, :features, area)
-
   claim if succeeds {
     @window_on(layer.name, :features) is some(window) and window.finds(area, result)
   }
@@ -108,6 +107,7 @@ pub fn View.features(self, layer: FeatureLayer, area: Area) -> List<read Placed<
   found
 }
 
+// Returns the features that overlap an area, chunk by chunk.
 fn Window.overlapping(self, area: Area) -> List<read Placed<Thing>> {
   from self
   proved require @is_sound()
@@ -132,9 +132,7 @@ fn Window.overlapping(self, area: Area) -> List<read Placed<Thing>> {
       }
 
       invariant every owner: Point {
-        if owners.has(owner) and (owner.y < y or (owner.y == y and owner.x < x)) {
-          is_searched(@features_at(owner), area, found)
-        }
+        if is_before(owner, owners, x, y) { is_searched(@features_at(owner), area, found) }
       }
 
       nearby = @features_of(Point { x, y }).near(area)
@@ -168,6 +166,7 @@ fn View.window(self, layer: Str, kind: Kind, area: Area) -> read Window<Tile, Th
   window
 }
 
+// Returns none if the window doesn't have that tile.
 fn Window.tile(self, point: Point) -> read Tile? {
   claim never panics
   claim identical(result, @tile_at(point))

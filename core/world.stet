@@ -26,6 +26,7 @@ pub type World<Tile: Owned, Thing: Owned> {
   viewers: Map<Viewer, Watch> = Map(),
   viewers_added: Int = 0,
 }
+  // Each chunk in memory holds what it should, and is held just by the viewers that need it.
   claim @stages.are_sound(@store)
   claim every id: ChunkId { @store.holds(id) == holds_by(@viewers, id) }
   claim every viewer, _ in @viewers { viewer.number < @viewers_added }
@@ -51,6 +52,8 @@ pub type Viewer { number: Int }
 type Watch { reads: ProofOnly<List<Read>>, inputs: List<Input>, plan: Plan = [] }
 
 pub fn World.new(seed: u64) -> World<Tile, Thing> {
+  claim result.seed == seed and result.stages.all.is_empty() and result.viewers.is_empty()
+
   World { seed, stages: Stages.new(), store: Store.new() }
 }
 
@@ -144,6 +147,7 @@ pub fn World.remove_viewer(edit self, viewer: Viewer) fails LookError {
 // Moves a viewer to an area, and returns the view from there. It makes the chunks that are missing,
 // and releases those that no viewer needs any longer. If it fails, the viewer stays where it was.
 pub fn World.look(edit self, viewer: Viewer, area: Area) -> View<Tile, Thing> fails LookError {
+  // The viewer now needs just the chunks that it reads, and all that those are made from.
   claim if succeeds {
     (old @viewers).get(viewer) is some(before)
       and @viewers.get(viewer) is some(after)
@@ -152,13 +156,15 @@ pub fn World.look(edit self, viewer: Viewer, area: Area) -> View<Tile, Thing> fa
       and is_exact(after.plan, @stages.outlines, before.inputs, area)
   }
 
+  // The view has the right chunks, and can be read just as far as the viewer declared.
   claim if succeeds {
     result.area == area and @stages.shows(@viewers[viewer].inputs, result)
   }
 
   claim if succeeds { result.allows_just(@viewers[viewer].reads) }
 
-  // It only fails for a reason, which doesn't depend on what's in memory.
+  // Whether it fails doesn't depend on what's in memory. That a plan is only refused at the edge of
+  // the world is just tested.
   claim (fails :unknown_viewer) == not (old @viewers).has(viewer)
   claim if (old @viewers).get(viewer) is some(before)
       and plan_for(@stages.outlines, before.inputs, area) returns some(plan) {
