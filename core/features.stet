@@ -84,12 +84,10 @@ pub type FeatureSet<Thing: Owned> { pub readonly all: List<Frozen<Placed<Thing>>
   }
 
   claim every feature in @all { feature.area.right - feature.area.left < @widest }
-  claim has_distinct_ids(@all)
 
 pub fn FeatureSet.new(take features: List<Frozen<Placed<Thing>>>) -> FeatureSet<Thing> {
-  proved require has_distinct_ids(features)
-
   claim is_permutation(result.all, old features)
+  claim if has_distinct_ids(old features) { has_distinct_ids(result.all) }
 
   features.sort_by_int(feature => feature.area.left)
   var widest = 0
@@ -106,7 +104,7 @@ pub fn FeatureSet.near(self, area: Area) -> [Frozen<Placed<Thing>>] {
   }
 
   claim every each in result { @all.any(feature => identical(each, feature)) }
-  claim has_distinct_ids(result)
+  claim if has_distinct_ids(@all) { has_distinct_ids(result) }
 
   before_end = @all[..@all.partition_point(feature => feature.area.left <= area.right)]
   before_end[before_end.partition_point(feature => feature.area.left + @widest <= area.left)..]

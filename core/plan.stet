@@ -19,9 +19,9 @@ const whole_world = Area { left: -edge, top: -edge, right: edge - 1, bottom: edg
 
 // Returns none if the area, or a chunk that it depends on, goes past the edge of the world.
 pub fn plan_for(stages: [Outline], inputs: [Input], area: Area) -> Plan? {
-  proved require reads_only_earlier(stages)
-
-  claim if result is some(plan) { is_exact(plan, stages, inputs, area) }
+  claim if reads_only_earlier(stages) and result is some(plan) {
+    is_exact(plan, stages, inputs, area)
+  }
 
   if not whole_world.covers(area) { return none }
   var plan = List.filled(stages.size, List<Area>())
@@ -30,11 +30,13 @@ pub fn plan_for(stages: [Outline], inputs: [Input], area: Area) -> Plan? {
   // A stage is only read by later ones, so its blocks are complete by the time that this gets to
   // it.
   for index, stage in reverse stages {
-    invariant every id: ChunkId {
-      is_planned(plan, id)
-        == (is_read(stages, inputs, area, id) or any reader: ChunkId {
-          reader.stage >= index and is_planned(plan, reader) and is_made_from(stages, reader, id)
-        })
+    invariant if reads_only_earlier(stages) {
+      every id: ChunkId {
+        is_planned(plan, id)
+          == (is_read(stages, inputs, area, id) or any reader: ChunkId {
+            reader.stage >= index and is_planned(plan, reader) and is_made_from(stages, reader, id)
+          })
+      }
     }
 
     spec before = plan
@@ -87,9 +89,12 @@ pub fn chunks_in(plan: Plan) -> List<ChunkId> {
 }
 
 fn add_chunks(edit ids: List<ChunkId>, stage: Size, block: Area) {
-  proved require is_by_stage(ids) and every id in ids { id.stage <= stage }
+  spec was_in_order = is_by_stage(old ids) and every id in old ids { id.stage <= stage }
 
-  claim is_by_stage(ids) and every id in ids { id.stage <= stage }
+  claim if was_in_order {
+    is_by_stage(ids) and every id in ids { id.stage <= stage }
+  }
+
   claim every id: ChunkId {
     ids.count_of(id)
       == (old ids).count_of(id) + if id.stage == stage and block.has(id.position) { 1 } else { 0 }
@@ -97,7 +102,10 @@ fn add_chunks(edit ids: List<ChunkId>, stage: Size, block: Area) {
 
   for y in block.top..block.bottom + 1 {
     for x in block.left..block.right + 1 {
-      invariant is_by_stage(ids) and every id in ids { id.stage <= stage }
+      invariant if was_in_order {
+        is_by_stage(ids) and every id in ids { id.stage <= stage }
+      }
+
       invariant every id: ChunkId {
         ids.count_of(id)
           == (old ids).count_of(id)
@@ -172,6 +180,15 @@ pub spec fn blocks_with(plan: Plan, id: ChunkId) -> Int {
 pub spec fn is_by_stage(ids: [ChunkId]) -> Bool {
   every j in 0..ids.size {
     every i in 0..j { ids[i].stage <= ids[j].stage }
+  }
+}
+
+// Whether each chunk comes after all those that it's made from.
+pub spec fn has_sources_first(stages: [Outline], ids: [ChunkId]) -> Bool {
+  every at, id in ids {
+    every source: ChunkId {
+      if is_made_from(stages, id, source) { ids[..at].has(source) }
+    }
   }
 }
 

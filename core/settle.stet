@@ -35,7 +35,8 @@ pub fn survivors<Tile: Owned, Thing: Owned>(
   position: Point,
   overlap: Overlap<Thing>,
 ) -> List<Frozen<Placed<Thing>>> {
-  claim are_survivors(result, proposals, position, overlap) and has_distinct_ids(result)
+  claim are_survivors(result, proposals, position, overlap)
+  claim if has_distinct_ids(proposals.features_at(position)) { has_distinct_ids(result) }
 
   proposals.features_of(position).all.filter(feature => not is_beaten(feature, proposals, overlap))
 }

@@ -3,8 +3,8 @@
 part stages_proofs, features_proofs
 
 import ./chunk { Chunk, chunk_at, layer_seed }
-import ./features { Feature, FeatureSet, Placed, are_own, are_placed, place }
-import ./geometry { Area, Point, is_square }
+import ./features { Feature, FeatureSet, Placed, are_own, are_placed, has_distinct_ids, place }
+import ./geometry { Area, ChunkSize, Distance, Point, is_square }
 import ./grid { Grid, same_cells }
 import ./layers { Kind, Read, is_each_once }
 import ./plan { ChunkId, Input, Outline, is_made_from, is_read, reads_only_earlier }
@@ -19,8 +19,8 @@ pub type Stages<Tile: Owned, Thing: Owned> {
   pub readonly all: List<Stage<Tile, Thing>>,
 }
   claim @outlines.size == @all.size and reads_only_earlier(@outlines)
-  claim every index in 0..@all.size {
-    can_follow(@outlines, @all, index, @outlines[index], @all[index].job)
+  claim every index, stage in @all {
+    if stage.job is :settle(_) { settles_proposals(@outlines, @all, index) }
   }
 
 pub data Stage<Tile: Owned, Thing: Owned> { layer: Text, seed: u64, job: Job<Tile, Thing> }
@@ -34,37 +34,44 @@ pub type Job<Tile: Owned, Thing: Owned> =
 
 pub fn Stages.new() -> Stages<Tile, Thing> { Stages { outlines: [], all: [] } }
 
-pub fn Stages.add(
+pub fn Stages.add_tiles(
   edit self,
   world_seed: u64,
   layer: Str,
-  take outline: Outline,
-  take job: Job<Tile, Thing>,
-) {
-  proved require can_follow(@outlines, @all, @all.size, outline, job)
+  chunk_size: ChunkSize,
+  take generate: fn(Chunk, View<Tile, Thing>) -> Grid<Tile> fails Problem,
+  reads: [Read],
+) fails SetupError {
+  @refuse_duplicate(layer)
+  @outlines.push(Outline { chunk_size, reach: 0, inputs: @inputs(reads) })
+  @all.push(Stage { layer, seed: layer_seed(world_seed, layer), job: :fill(generate) })
+}
 
-  claim identical(@outlines, old @outlines + [outline])
-  claim identical(@all, old @all + [Stage { layer, seed: layer_seed(world_seed, layer), job }])
-  claim every id: ChunkId {
-    every content: Content<Tile, Thing> {
-      if (old self).is_right(id, content) { @is_right(id, content) }
-    }
-  }
+pub fn Stages.add_features(
+  edit self,
+  world_seed: u64,
+  layer: Str,
+  chunk_size: ChunkSize,
+  take generate: fn(Chunk, View<Tile, Thing>) -> List<Feature<Thing>> fails Problem,
+  reads: [Read],
+  reach: Distance,
+  take overlap: Overlap<Thing>,
+) fails SetupError {
+  @refuse_duplicate(layer)
+  seed = layer_seed(world_seed, layer)
+  @outlines.push(Outline { chunk_size, reach, inputs: @inputs(reads) })
+  @all.push(Stage { layer, seed, job: :propose(generate) })
+  if overlap is :allow { return }
 
-  spec before = self
-  @outlines.push(outline)
-  @all.push(Stage { layer, seed: layer_seed(world_seed, layer), job })
-  prove every id: ChunkId {
-    every content: Content<Tile, Thing> {
-      if before.is_right(id, content) { @is_right(id, content) }
-    }
-  } by {
-    before.stays_right(self, id, content)
-  }
+  // A second stage reads the proposals wherever a chunk's own features can be, and keeps the
+  // survivors. Only the last stage of a layer can be read by name.
+  proposals = Input { stage: @all.size - 1, distance: reach }
+  @outlines.push(Outline { chunk_size, reach, inputs: [proposals] })
+  @all.push(Stage { layer, seed, job: :settle(overlap) })
 }
 
 // Two layers of one name would get the same seeds, and a read couldn't say which it meant.
-pub fn Stages.refuse_duplicate(self, name: Str) fails SetupError {
+fn Stages.refuse_duplicate(self, name: Str) fails SetupError {
   if @all.any(stage => stage.layer == name) { fail :duplicate_layer(name) }
 }
 
@@ -97,20 +104,19 @@ pub fn Stages.chunk(self, id: ChunkId) -> Chunk {
 // Makes a chunk from those that it reads, which have to be in the store.
 pub fn Stages.make(self, id: ChunkId, store: Store<Content<Tile, Thing>>) -> Content<Tile, Thing>
     fails Problem {
-  proved require every source: ChunkId {
+  spec is_ready = @are_sound(store) and every source: ChunkId {
     if is_made_from(@outlines, id, source) { store.get(source) is not none }
   }
 
-  proved require @are_sound(store)
-
-  claim if succeeds { @is_right(id, result) }
-  claim if fails { not @can_make(id) }
+  claim if is_ready and succeeds { @is_right(id, result) }
+  claim if is_ready and fails { not @can_make(id) }
 
   outline = @outlines[id.stage]
   chunk = @chunk(id)
   earlier = @view(outline.inputs, chunk.area, store)
+  prove if is_ready { @has_loaded(outline.inputs, chunk.area, store) }
   content = @all[id.stage].job.run(chunk, outline, earlier) catch problem {
-    proof @never_made(id, earlier)
+    proof if is_ready { @never_made(id, earlier) }
     fail problem
   }
 
@@ -124,13 +130,8 @@ pub fn Stages.view(
   area: Area,
   store: Store<Content<Tile, Thing>>,
 ) -> View<Tile, Thing> {
-  proved require every id: ChunkId {
-    if is_read(@outlines, inputs, area, id) { store.get(id) is not none }
-  }
-
-  proved require @are_sound(store)
-
-  claim result.area == area and @shows(inputs, result)
+  claim result.area == area
+  claim if @has_loaded(inputs, area, store) { @shows(inputs, result) }
 
   view_of(area, inputs.map(input => @window(input, area, store)))
 }
@@ -141,13 +142,9 @@ fn Stages.window(
   area: Area,
   store: Store<Content<Tile, Thing>>,
 ) -> Window<Tile, Thing> {
-  proved require every id: ChunkId {
-    if is_read(@outlines, [input], area, id) { store.get(id) is not none }
+  claim if @has_loaded([input], area, store) {
+    @is_window_on(input, result) and result.surrounds(area) and @is_filled(input.stage, result)
   }
-
-  proved require @are_sound(store)
-
-  claim @is_window_on(input, result) and result.surrounds(area) and @is_filled(input.stage, result)
 
   outline = @outlines[input.stage]
   stage = @all[input.stage]
@@ -227,7 +224,10 @@ fn accepted<Thing: Owned>(
   take proposed: List<Feature<Thing>>,
 ) -> FeatureSet<Thing> fails Problem {
   claim succeeds == are_own(chunk, outline.reach, proposed)
-  claim if succeeds { are_placed(result.all, chunk, proposed) }
+  claim if succeeds {
+    are_placed(result.all, chunk, proposed) and has_distinct_ids(result.all)
+  }
+
   claim if succeeds and is_square(chunk.area, chunk.position, outline.chunk_size) {
     every feature in result.all {
       belongs_to(feature, chunk.position, outline.chunk_size, outline.reach)
@@ -247,6 +247,7 @@ fn settled<Tile: Owned, Thing: Owned>(
   overlap: Overlap<Thing>,
 ) -> FeatureSet<Thing> {
   claim are_survivors(result.all, proposals, position, overlap)
+  claim if has_distinct_ids(proposals.features_at(position)) { has_distinct_ids(result.all) }
 
   FeatureSet.new(survivors(proposals, position, overlap))
 }
@@ -256,28 +257,24 @@ spec fn Job.is_ready(self, chunk: Chunk, outline: Outline, earlier: View<Tile, T
   is_square(chunk.area, chunk.position, outline.chunk_size)
     and (self is not :settle(_)
       or (earlier.windows.first() is some(window)
+        and window.is_sound()
         and window.chunk_size == outline.chunk_size
         and window.reach == outline.reach))
 }
 
-// A stage only reads the `count` stages before it. One that settles reads just the proposals before
-// it, as far as its features can reach.
-pub spec fn can_follow<Tile: Owned, Thing: Owned>(
+// Whether a stage reads just the proposals before it, as far as its own features can reach.
+spec fn settles_proposals<Tile: Owned, Thing: Owned>(
   outlines: [Outline],
   stages: [Stage<Tile, Thing>],
-  count: Int,
-  outline: Outline,
-  job: Job<Tile, Thing>,
+  index: Int,
 ) -> Bool {
-  every input in outline.inputs { input.stage < count }
-    and (job is not :settle(_)
-      or (0 < count <= min(stages.size, outlines.size)
-        and stages[count - 1].job is :propose(_)
-        and outlines[count - 1].chunk_size == outline.chunk_size
-        and outlines[count - 1].reach == outline.reach
-        and outline.inputs.size == 1
-        and outline.inputs[0].stage == count - 1
-        and outline.inputs[0].distance == outline.reach))
+  0 < index < min(stages.size, outlines.size)
+    and stages[index - 1].job is :propose(_)
+    and outlines[index - 1].chunk_size == outlines[index].chunk_size
+    and outlines[index - 1].reach == outlines[index].reach
+    and outlines[index].inputs is [input]
+    and input.stage == index - 1
+    and input.distance == outlines[index].reach
 }
 
 pub spec fn Stages.fits(self, id: ChunkId, content: Content<Tile, Thing>) -> Bool {
@@ -294,6 +291,18 @@ pub spec fn Stages.fits(self, id: ChunkId, content: Content<Tile, Thing>) -> Boo
 pub spec fn Stages.are_sound(self, store: Store<Content<Tile, Thing>>) -> Bool {
   every id: ChunkId {
     if store.get(id) is some(content) { @is_right(id, content.value) }
+  }
+}
+
+// Whether the store has each chunk that's read around an area, and holds what it should.
+pub spec fn Stages.has_loaded(
+  self,
+  inputs: [Input],
+  area: Area,
+  store: Store<Content<Tile, Thing>>,
+) -> Bool {
+  @are_sound(store) and every id: ChunkId {
+    if is_read(@outlines, inputs, area, id) { store.get(id) is not none }
   }
 }
 

@@ -1,5 +1,5 @@
-// What a chunk should hold, and why there's only one answer. Nothing here mentions a store or a
-// viewer, so none of it can depend on what has been visited or released.
+// What a chunk should hold, and why there's only one answer. What's right is defined without a
+// store or a viewer, so it can't depend on what has been visited or released.
 
 part of stages
 
@@ -40,7 +40,8 @@ pub spec fn Stages.is_filled(self, stage: Size, window: Window<Tile, Thing>) -> 
 }
 
 spec fn Stages.frames(self, inputs: [Input], view: View<Tile, Thing>) -> Bool {
-  view.windows.size == inputs.size
+  view.is_sound()
+    and view.windows.size == inputs.size
     and every i, input in inputs { @is_window_on(input, view.windows[i]) }
 }
 
@@ -140,6 +141,23 @@ pub proof fn Stages.still_shows(
       if view.windows[i].chunks.cell(position) is some(source) {
         @stays_right(later, ChunkId { stage: inputs[i].stage, position }, source.value)
       }
+    }
+  }
+}
+
+// So it goes for all that's in a store.
+pub proof fn Stages.stay_sound(
+  self,
+  later: Stages<Tile, Thing>,
+  store: Store<Content<Tile, Thing>>,
+) {
+  require @is_start_of(later), @are_sound(store)
+
+  claim later.are_sound(store) by {
+    prove every id: ChunkId {
+      if store.get(id) is some(content) { later.is_right(id, content.value) }
+    } by {
+      if store.get(id) is some(content) { @stays_right(later, id, content.value) }
     }
   }
 }

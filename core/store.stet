@@ -32,12 +32,10 @@ pub fn Store.hold(edit self, id: ChunkId) -> Bool {
 
 // Adds a chunk that isn't in memory, with one hold.
 pub fn Store.add(edit self, id: ChunkId, take content: T) {
-  proved require @get(id) is none
-
   claim @get(id) is some(added) and identical(added.value, content)
   claim every other: ChunkId { other == id or identical(@get(other), (old self).get(other)) }
   claim every other: ChunkId {
-    @holds(other) == (old self).holds(other) + if other == id { 1 } else { 0 }
+    @holds(other) == if other == id { 1 } else { (old self).holds(other) }
   }
 
   @chunks[id] = Loaded { content: Frozen.of(content), holds: 1 }
@@ -45,9 +43,6 @@ pub fn Store.add(edit self, id: ChunkId, take content: T) {
 
 // Takes a hold off each of these chunks, and releases those that are left with none.
 pub fn Store.let_go(edit self, ids: [ChunkId]) {
-  proved require every id: ChunkId { @holds(id) >= ids.count_of(id) }
-
-  claim never panics
   claim every id: ChunkId { @holds(id) == (old self).holds(id) - ids.count_of(id) }
   claim every id: ChunkId { @get(id) is none or identical(@get(id), (old self).get(id)) }
 

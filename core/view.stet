@@ -1,7 +1,7 @@
 // The only way to read a world, for generators and viewers alike. A view holds just the chunks that
 // were declared, and so it can't reveal what else happens to be loaded.
 
-import ./features { FeatureSet, Placed, outranks }
+import ./features { FeatureSet, Placed, has_distinct_ids, outranks }
 import ./geometry {
   Area, ChunkSize, Distance, Point, chunk_of, chunks_under, is_before, is_in_chunk, is_square,
 }
@@ -27,14 +27,11 @@ pub type View<Tile: Owned, Thing: Owned> {
   pub readonly area: Area,
   internal readonly windows: List<Window<Tile, Thing>>,
 }
-  claim every window in @windows { window.surrounds(@area) }
 
 pub fn view_of<Tile: Owned, Thing: Owned>(
   area: Area,
   take windows: List<Window<Tile, Thing>>,
 ) -> View<Tile, Thing> {
-  proved require every window in windows { window.surrounds(area) }
-
   View { area, windows }
 }
 
@@ -64,7 +61,7 @@ pub fn View.tiles<Tile: Owned + Copy, Thing: Owned>(
   area: Area,
 ) -> Grid<Tile> fails Problem {
   claim succeeds == @may_read(layer.name, :tiles, area)
-  claim if succeeds {
+  claim if succeeds and @is_sound() {
     result.area == area and every point: Point {
       if area.has(point) { identical(result.cell(point), @tile_at(layer.name, point)) }
     }
@@ -72,7 +69,7 @@ pub fn View.tiles<Tile: Owned + Copy, Thing: Owned>(
 
   window = @window(layer.name, :tiles, area)
   prove every point: Point {
-    if area.has(point) { window.tile(point) is not none }
+    if @is_sound() and area.has(point) { window.tile(point) is not none }
   }
 
   Grid.new(
@@ -88,11 +85,11 @@ pub fn View.features(self, layer: FeatureLayer, area: Area) -> List<read Placed<
   from self
 
   claim succeeds == @may_read(layer.name, :features, area)
-  claim if succeeds {
+  claim if succeeds and @is_sound() {
     @window_on(layer.name, :features) is some(window) and window.finds(area, result)
   }
 
-  claim if succeeds {
+  claim if succeeds and @is_sound() {
     every j in 0..result.size {
       every i in 0..j {
         outranks(result[i], result[j])
@@ -110,34 +107,24 @@ pub fn View.features(self, layer: FeatureLayer, area: Area) -> List<read Placed<
 // Returns the features that overlap an area, chunk by chunk.
 fn Window.overlapping(self, area: Area) -> List<read Placed<Thing>> {
   from self
-  proved require @is_sound()
 
-  claim @finds(area, result)
-  claim every j in 0..result.size {
-    every i in 0..j { result[i].id != result[j].id }
-  }
+  claim if @is_sound() { @finds(area, result) and has_no_repeats(result) }
 
   owners = chunks_reaching(area, @chunk_size, @reach)
   var found = List<read Placed<Thing>>()
   for y in owners.top..owners.bottom + 1 {
-    invariant every each in found {
-      each.area.overlaps(area) and @has(each) and each.id.owner.y < y
-    }
+    invariant if @is_sound() { @has_found(area, found, owners, owners.left, y) }
 
     for x in owners.left..owners.right + 1 {
-      invariant every each in found {
-        each.area.overlaps(area)
-          and @has(each)
-          and (each.id.owner.y < y or (each.id.owner.y == y and each.id.owner.x < x))
-      }
-
-      invariant every owner: Point {
-        if is_before(owner, owners, x, y) { is_searched(@features_at(owner), area, found) }
-      }
+      invariant if @is_sound() { @has_found(area, found, owners, x, y) }
 
       nearby = @features_of(Point { x, y }).near(area)
       spec before = found
-      prove every each in nearby { each.id.owner == Point { x, y } and @has(each) }
+      prove if @is_sound() {
+        has_distinct_ids(nearby)
+          and every each in nearby { each.id.owner == Point { x, y } and @has(each) }
+      }
+
       for at, feature in nearby {
         invariant before.size <= found.size
           and every i in 0..before.size { identical(found[i], before[i]) }
@@ -146,6 +133,7 @@ fn Window.overlapping(self, area: Area) -> List<read Placed<Thing>> {
         }
 
         invariant is_searched(nearby[..at], area, found)
+        invariant if @is_sound() { has_no_repeats(found) }
 
         if feature.area.overlaps(area) { found.push(feature.value) }
       }
@@ -182,6 +170,11 @@ pub fn Window.features_of(self, position: Point) -> read FeatureSet<Thing> {
 
   :features(set) = @chunks.at(position) else panic("a feature layer has only features")
   set
+}
+
+// Whether each window has just the chunks around the view. Every view that a world gives out does.
+internal spec fn View.is_sound(self) -> Bool {
+  every window in @windows { window.surrounds(@area) }
 }
 
 // Whether the layer was declared, with a distance that takes in all of the area.
@@ -249,6 +242,30 @@ pub spec fn Window.finds(self, area: Area, found: [read Placed<Thing>]) -> Bool 
     and every owner: Point { is_searched(@features_at(owner), area, found) }
 }
 
+// What a search has found by the time that it gets to the chunk at (x, y).
+spec fn Window.has_found(
+  self,
+  area: Area,
+  found: [read Placed<Thing>],
+  owners: Area,
+  x: Int,
+  y: Int,
+) -> Bool {
+  has_no_repeats(found)
+    and every each in found {
+      each.area.overlaps(area) and @has(each) and is_before(each.id.owner, owners, x, y)
+    }
+    and every owner: Point {
+      if is_before(owner, owners, x, y) { is_searched(@features_at(owner), area, found) }
+    }
+}
+
+spec fn has_no_repeats<Thing: Owned>(found: [read Placed<Thing>]) -> Bool {
+  every j in 0..found.size {
+    every i in 0..j { found[i].id != found[j].id }
+  }
+}
+
 spec fn is_searched<Thing: Owned>(
   features: [Frozen<Placed<Thing>>],
   area: Area,
@@ -280,6 +297,7 @@ pub spec fn Content.fits(self, kind: Kind, position: Point, size: Int, reach: In
   match self {
     :tiles(grid) => kind is :tiles and is_square(grid.area, position, size)
     :features(set) => kind is :features
+      and has_distinct_ids(set.all)
       and every feature in set.all { belongs_to(feature, position, size, reach) }
   }
 }

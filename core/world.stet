@@ -8,8 +8,7 @@ import ./geometry { Area, ChunkSize, Distance, Point }
 import ./grid { Grid }
 import ./layers { FeatureLayer, Read, TileLayer }
 import ./plan {
-  ChunkId, Input, Outline, Plan, blocks_with, chunks_in, is_exact, is_made_from, is_planned,
-  plan_for,
+  ChunkId, Input, Plan, blocks_with, chunks_in, has_sources_first, is_exact, is_planned, plan_for,
 }
 import ./problem { LookError, Problem, SetupError }
 import ./settle { Overlap, beats }
@@ -26,8 +25,14 @@ pub type World<Tile: Owned, Thing: Owned> {
   viewers: Map<Viewer, Watch> = Map(),
   viewers_added: Int = 0,
 }
-  // Each chunk in memory holds what it should, and is held just by the viewers that need it.
-  claim @stages.are_sound(@store)
+  // Each chunk in memory holds what it should. That depends on the generators, so if it were
+  // claimed of every value, each importer's release would have to prove it again, as it would any
+  // `proved require` that it reaches.
+  claim every pub method {
+    if (old self).is_sound() { @is_sound() }
+  }
+
+  // A chunk is held just by the viewers that need it.
   claim every id: ChunkId { @store.holds(id) == holds_by(@viewers, id) }
   claim every viewer, _ in @viewers { viewer.number < @viewers_added }
   claim every _, watch in @viewers { @stages.declares(watch.inputs, watch.reads) }
@@ -53,6 +58,7 @@ type Watch { reads: ProofOnly<List<Read>>, inputs: List<Input>, plan: Plan = [] 
 
 pub fn World.new(seed: u64) -> World<Tile, Thing> {
   claim result.seed == seed and result.stages.all.is_empty() and result.viewers.is_empty()
+  claim result.is_sound()
 
   World { seed, stages: Stages.new(), store: Store.new() }
 }
@@ -74,9 +80,9 @@ pub fn World.add_tiles(
       and @stages.all.size == first + 1
   }
 
-  @stages.refuse_duplicate(layer.name)
-  outline = Outline { chunk_size, reach: 0, inputs: @stages.inputs(reads) }
-  @stages.add(@seed, layer.name, outline, :fill(generate))
+  spec before = @stages
+  @stages.add_tiles(@seed, layer.name, chunk_size, generate, reads)
+  proof if before.are_sound(@store) { before.stay_sound(@stages, @store) }
 }
 
 // Adds a layer of features, which may stick out of their own chunks by as much as the reach.
@@ -100,20 +106,9 @@ pub fn World.add_features(
         or @stages.has_at(first + 1, layer.name, chunk_size, reach, :settle(overlap)))
   }
 
-  @stages.refuse_duplicate(layer.name)
-  outline = Outline { chunk_size, reach, inputs: @stages.inputs(reads) }
-  @stages.add(@seed, layer.name, outline, :propose(generate))
-  if overlap is :allow { return }
-
-  // A second stage reads the proposals wherever a chunk's own features can be, and keeps the
-  // survivors. Only the last stage of a layer can be read by name.
-  proposals = Input { stage: @stages.all.size - 1, distance: reach }
-  @stages.add(
-    @seed,
-    layer.name,
-    Outline { chunk_size, reach, inputs: [proposals] },
-    :settle(overlap),
-  )
+  spec before = @stages
+  @stages.add_features(@seed, layer.name, chunk_size, generate, reads, reach, overlap)
+  proof if before.are_sound(@store) { before.stay_sound(@stages, @store) }
 }
 
 // Adds a viewer of some of the layers. It needs no chunks until it looks somewhere.
@@ -157,16 +152,17 @@ pub fn World.look(edit self, viewer: Viewer, area: Area) -> View<Tile, Thing> fa
   }
 
   // The view has the right chunks, and can be read just as far as the viewer declared.
-  claim if succeeds {
+  claim if succeeds and (old self).is_sound() {
     result.area == area and @stages.shows(@viewers[viewer].inputs, result)
   }
 
-  claim if succeeds { result.allows_just(@viewers[viewer].reads) }
+  claim if succeeds and (old self).is_sound() { result.allows_just(@viewers[viewer].reads) }
 
   // Whether it fails doesn't depend on what's in memory. That a plan is only refused at the edge of
   // the world is just tested.
   claim (fails :unknown_viewer) == not (old @viewers).has(viewer)
-  claim if (old @viewers).get(viewer) is some(before)
+  claim if (old self).is_sound()
+      and (old @viewers).get(viewer) is some(before)
       and plan_for(@stages.outlines, before.inputs, area) returns some(plan) {
     succeeds == every id: ChunkId {
       if is_planned(plan, id) { @stages.can_make(id) }
@@ -182,13 +178,20 @@ pub fn World.look(edit self, viewer: Viewer, area: Area) -> View<Tile, Thing> fa
   plan = plan_for(@stages.outlines, watch.inputs, area) else fail :beyond_edge
   if plan != watch.plan {
     // The new chunks are held first, so that those in both plans aren't released.
-    hold_all(@stages, chunks_in(plan), edit @store, edit @chunks_made)
+    needed = chunks_in(plan)
+    prove has_sources_first(@stages.outlines, needed)
+    hold_all(@stages, needed, edit @store, edit @chunks_made)
     @store.let_go(chunks_in(watch.plan))
     @viewers[viewer].plan = plan
   }
 
+  prove if (old self).is_sound() { @stages.are_sound(@store) }
+  prove every id: ChunkId {
+    if is_planned(@viewers[viewer].plan, id) { @store.get(id) is not none }
+  }
+
   view = @stages.view(watch.inputs, area, @store)
-  proof @stages.gives_declared(watch.inputs, watch.reads, view)
+  proof if (old self).is_sound() { @stages.gives_declared(watch.inputs, watch.reads, view) }
   view
 }
 
@@ -204,16 +207,12 @@ fn hold_all<Tile: Owned, Thing: Owned>(
   edit store: Store<Content<Tile, Thing>>,
   edit chunks_made: Int,
 ) fails LookError {
-  proved require stages.are_sound(store)
-  proved require every at, id in needed {
-    every source: ChunkId {
-      if is_made_from(stages.outlines, id, source) { needed[..at].has(source) }
-    }
-  }
+  spec is_ready = stages.are_sound(old store) and has_sources_first(stages.outlines, needed)
 
-  claim stages.are_sound(store)
-  claim if fails {
-    fails :chunk_failed(_, _, _) and any id in needed { not stages.can_make(id) }
+  claim if is_ready { stages.are_sound(store) }
+  claim if fails { fails :chunk_failed(_, _, _) }
+  claim if is_ready and fails {
+    any id in needed { not stages.can_make(id) }
   }
 
   claim every id: ChunkId {
@@ -221,6 +220,7 @@ fn hold_all<Tile: Owned, Thing: Owned>(
   }
 
   for at, id in needed {
+    invariant if is_ready { stages.are_sound(store) }
     invariant every each: ChunkId {
       store.holds(each) == (old store).holds(each) + needed[..at].count_of(each)
     }
@@ -235,6 +235,9 @@ fn hold_all<Tile: Owned, Thing: Owned>(
     chunks_made += 1
   }
 }
+
+// This is true of a new world, and every method keeps it true.
+spec fn World.is_sound(self) -> Bool { @stages.are_sound(@store) }
 
 // A chunk has a hold for each block of each viewer's plan that has it.
 spec fn holds_by(viewers: Map<Viewer, Watch>, id: ChunkId) -> Int {

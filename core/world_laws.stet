@@ -21,7 +21,7 @@ pub fn history_is_ignored<Tile: Owned, Thing: Owned>(
   in_b: Viewer,
   area: Area,
 ) -> ProofOnly<Bool> fails LookError {
-  proved require a.stages.grows_into(b.stages)
+  proved require a.is_sound() and b.is_sound() and a.stages.grows_into(b.stages)
   proved require a.viewers.get(in_a) is some(one)
     and b.viewers.get(in_b) is some(other)
     and one.reads == other.reads
@@ -65,9 +65,9 @@ pub fn features_seen<Tile: Owned, Thing: Owned + Copy>(
   layer: FeatureLayer,
   stage: Size,
 ) -> List<Placed<Thing>> fails LookError | Problem {
-  proved require world.stages.is_last_of(stage, layer.name, :features)
+  proved require world.is_sound() and world.stages.is_last_of(stage, layer.name, :features)
 
-  claim identical(world.stages, old world.stages)
+  claim world.is_sound() and identical(world.stages, old world.stages)
   claim if succeeds {
     every feature: Placed<Thing> {
       result.any(each => identical(each, feature))
@@ -94,7 +94,7 @@ pub fn rivals_are_never_both_seen<Tile: Owned, Thing: Owned + Copy>(
   stage: Size,
   overlap: Overlap<Thing>,
 ) -> (List<Placed<Thing>>, List<Placed<Thing>>) fails LookError | Problem {
-  proved require world.stages.is_last_of(stage, layer.name, :features)
+  proved require world.is_sound() and world.stages.is_last_of(stage, layer.name, :features)
   proved require identical(world.stages.all[stage].job, :settle(overlap))
 
   claim if succeeds {
