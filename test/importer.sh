@@ -1,0 +1,27 @@
+#!/bin/sh
+# Releases the README's example as a program of its own, which has added this package.
+set -eu
+
+package=$PWD
+scratch=$(mktemp -d)
+trap 'rm -rf "$scratch"' EXIT
+cd "$scratch"
+stet new app tool empty > /dev/null
+cd app
+stet add "$package" worlds/strata > /dev/null
+rm -f src/main.tests
+sed -n '/^```stet$/,/^```$/p' "$package/README.md" | grep -v '^```' > src/main.stet
+stet release > ../release.txt 2>&1 || { cat ../release.txt; exit 1; }
+
+# Otherwise a search that's too hard at a user's own types could block their release.
+if grep '^Proved' ../release.txt; then
+  echo "an importer had to prove the package's claims again"
+  exit 1
+fi
+
+out/main > ../towns.txt
+diff - ../towns.txt << 'END'
+Town 17 at (6, 20), Town 55 at (17, 17), Town 78 at (16, 6)
+Town 17 at (1000020, -4), Town 26 at (1000006, 17), Town 32 at (1000026, 22), Town 21 at (1000009, 2)
+Town 17 at (6, 20), Town 55 at (17, 17), Town 78 at (16, 6)
+END
