@@ -17,6 +17,7 @@
 6. The chunks in memory are exactly those that some viewer still needs.
 
 ## Other rules
+- A new release of the package never changes a chunk's seeds, a feature's seed or the winner of a tie.
 - A layer can read only layers that were added before it, each once, and no two layers share a name.
 - Adding a layer, even while viewers are looking, never changes the others. Renaming one changes its seeds.
 - A viewer needs the chunks that it can read, and all that those were made from. The rest are released

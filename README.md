@@ -71,23 +71,40 @@ seed and the top left corner.
   Only memory limits the area of one look, so check one that a stranger chooses.
 
 ## What's proved, and what's tested
-Proved, for calls that don't panic, at the tile and feature types that this package's own code uses:
-- Every point is in exactly one chunk. A chunk accepts its features exactly when each is anchored in
-  it and within reach, and marks them as its own.
-- A read succeeds exactly when the view has that layer and the read is within its distance. That the
-  world gives a view the declared distances, and the right tiles and features, is only tested.
-- Of two overlapping features, exactly one beats the other under the default rule, and under no rule
-  does a lower priority win.
-- Settling keeps exactly the features that no proposal of any chunk within reach beats. So two chunks
-  that see each other's proposals never keep both of an overlapping pair, under the default rule.
-  That they're given the same proposals is only tested.
+Proved, for any stack of layers and after any series of calls:
+- **History doesn't matter.** Two worlds with the same seed and layers give the same view of an area,
+  whatever each has visited or released, even if one has had more layers added. Inside the world's
+  edge, a look fails exactly when its viewer is unknown or it needs a chunk that could never be made.
+- **A tile** is the one that the generator made for the one chunk that has its point.
+- **A feature belongs to one chunk.** A chunk accepts its proposals exactly when each is anchored in
+  it and within reach, and keeps them as they were given. `view.features` returns just the layer's
+  features that overlap the area, each once, with the highest priority first.
+- **All chunks agree on what survives.** A chunk keeps exactly those of its proposals that none in the
+  whole world beats. Under the default rule, exactly one of two overlapping features beats the other,
+  so no viewers ever see both. `:settle_if` also asks your function, with the stronger one first.
+  Under no rule does a lower priority win.
+- **A read succeeds exactly when it's within a declared distance,** for generators and viewers alike.
+- **A chunk's seeds** depend only on the world's seed, its layer's name and its position.
+- **The chunks in memory** are exactly those that some viewer can read from where it last looked, and
+  all that those are made from. A look that fails leaves the viewers and that set as they were.
+
+Where the proofs stop:
+- They're about calls that return or fail. They don't rule out a panic, such as an overflow.
+- They're checked at the tile and feature types of this package's own code and its demo, and not at
+  yours. Your release doesn't prove them again.
+- core/world_laws.stet has the rules that compare calls, and the others are claims in core/world.stet,
+  core/stages.stet and core/view.stet.
 
 Only tested:
-- An area is the same whatever was visited or released before it, and the chunks that are made and
-  kept are just those that the viewers need. Generated stacks of layers are compared with a plain
-  model, and with a new world, while several viewers move about.
-- Seeds differ between worlds, layers and chunks, and match recorded values.
-- `:settle_if` removes a feature just when your function says that it clashes.
+- Seeds differ between worlds, layers and chunks. Chunks' seeds, features' seeds and the winners of
+  ties match recorded values, and a tie favors neither side.
+- A look that fails reports the same chunk whatever was loaded before, and says what went wrong.
+- A look is only refused as `:beyond_edge` at the edge, and nothing overflows there or at the largest
+  sizes. A layer or a viewer is only refused for a bad name or a bad read.
+- No chunk is made again while it's in memory, and the two counts of chunks are right.
+
+The tests also compare generated stacks of layers with a plain model and with a new world, while
+several viewers move about, generators fail and layers are added.
 
 Checked at run time, with a panic: a chunk size (1 to 2^60) or a distance (0 to 2^60) out of range, an
 empty `Area` or one that overflows an Int, and `grid.at` of a point outside the grid.
