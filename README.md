@@ -73,8 +73,9 @@ seed and the top left corner.
 ## What's proved, and what's tested
 Proved, for any stack of layers and after any series of calls:
 - **History doesn't matter.** Two worlds with the same seed and layers give the same view of an area,
-  whatever each has visited or released, even if one has had more layers added. Inside the world's
-  edge, a look fails exactly when its viewer is unknown or it needs a chunk that could never be made.
+  whatever each has visited or released, even if one has had more layers added. Apart from
+  `:beyond_edge`, a look fails exactly when its viewer is unknown or it needs a chunk that could never
+  be made.
 - **A tile** is the one that the generator made for the one chunk that has its point.
 - **A feature belongs to one chunk.** A chunk accepts its proposals exactly when each is anchored in
   it and within reach, and keeps them as they were given. `view.features` returns just the layer's

@@ -19,6 +19,7 @@ pub fn Grid.new<T: Owned, E>(area: Area, cell_at: fn(Point) -> T fails E) -> Gri
     invariant cells.size == index_of(area, area.left, y)
 
     for x in area.left..=area.right {
+      // The next cell to be pushed is the one for (x, y).
       invariant cells.size == index_of(area, x, y)
       invariant every point: Point {
         if is_before(point, area, x, y) {
