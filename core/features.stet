@@ -76,43 +76,15 @@ pub fn place<Thing: Owned>(
   accepted
 }
 
-// One chunk's features. They're sorted by their left bounds, so that a search of a small area only
-// has to look at a narrow strip of a crowded chunk.
-pub type FeatureSet<Thing: Owned> { pub readonly all: List<Frozen<Placed<Thing>>>, widest: Int }
-  claim every i in 0..@all.size {
-    every j in 0..i { @all[j].area.left <= @all[i].area.left }
-  }
-
-  claim every feature in @all { feature.area.right - feature.area.left < @widest }
-
-pub fn FeatureSet.new(take features: List<Frozen<Placed<Thing>>>) -> FeatureSet<Thing> {
-  claim is_permutation(result.all, old features)
-  claim if has_distinct_ids(old features) { has_distinct_ids(result.all) }
-
-  features.sort_by_int(feature => feature.area.left)
-  var widest = 0
-  for feature in features { widest = max(widest, feature.area.width()) }
-  FeatureSet { all: features, widest }
-}
-
-// Returns a run of the features that includes all those that overlap the area.
-pub fn FeatureSet.near(self, area: Area) -> [Frozen<Placed<Thing>>] {
-  from self
-
-  claim every feature in @all {
-    if feature.area.overlaps(area) { result.any(each => identical(each, feature)) }
-  }
-
-  claim every each in result { @all.any(feature => identical(each, feature)) }
-  claim if has_distinct_ids(@all) { has_distinct_ids(result) }
-
-  before_end = @all[..@all.partition_point(feature => feature.area.left <= area.right)]
-  before_end[before_end.partition_point(feature => feature.area.left + @widest <= area.left)..]
-}
-
 pub spec fn has_distinct_ids<Thing: Owned>(features: [Frozen<Placed<Thing>>]) -> Bool {
   every j in 0..features.size {
     every i in 0..j { features[i].id != features[j].id }
+  }
+}
+
+pub spec fn has_no_repeats<Thing: Owned>(found: [read Placed<Thing>]) -> Bool {
+  every j in 0..found.size {
+    every i in 0..j { found[i].id != found[j].id }
   }
 }
 

@@ -21,17 +21,3 @@ test "a chunk can't place a feature that's anchored in its neighbor" {
 test "a feature can't stick out further than the reach" {
   expect place(west_chunk(), 2, [hut(-1, 5, 3)]) fails :beyond_reach(_, _)
 }
-
-type Small = Int where -8 <= it <= 8
-
-fn area_of(corners: (Small, Small)) -> Area {
-  Area.between(Point { x: corners.0, y: 0 }, Point { x: corners.1, y: 0 })
-}
-
-test "a search misses no feature" (spans: List<(Small, Small)>, searched: (Small, Small)) {
-  features = spans.map(span => Feature { ..hut(-1, 0, 0), area: area_of(span) })
-  set = FeatureSet.new(place(west_chunk(), 10, features).map(placed => Frozen.of(placed)))
-  area = area_of(searched)
-  expect set.near(area).count(found => found.area.overlaps(area))
-    == features.count(feature => feature.area.overlaps(area))
-}

@@ -61,8 +61,8 @@ fn is_beaten<Tile: Owned, Thing: Owned>(
         }
       }
 
-      rivals = proposals.features_of(Point { x, y }).near(feature.area)
-      if rivals.any(rival => beats(rival, feature, overlap)) { return true }
+      proposed = proposals.features_of(Point { x, y })
+      if proposed.any_rival(feature, rival => beats(rival, feature, overlap)) { return true }
     }
   }
 

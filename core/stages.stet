@@ -3,7 +3,8 @@
 part stages_proofs, features_proofs
 
 import ./chunk { Chunk, chunk_at, layer_seed }
-import ./features { Feature, FeatureSet, Placed, are_own, are_placed, has_distinct_ids, place }
+import ./feature_set { FeatureSet }
+import ./features { Feature, Placed, are_own, are_placed, has_distinct_ids, place }
 import ./geometry { Area, ChunkSize, Distance, Point, is_square }
 import ./grid { Grid, same_cells }
 import ./layers { Kind, Read, is_each_once }

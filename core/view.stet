@@ -1,7 +1,8 @@
 // The only way to read a world, for generators and viewers alike. A view holds just the chunks that
 // were declared, and so it can't reveal what else happens to be loaded.
 
-import ./features { FeatureSet, Placed, has_distinct_ids, outranks }
+import ./feature_set { FeatureSet }
+import ./features { Placed, has_distinct_ids, has_no_repeats, outranks }
 import ./geometry {
   Area, ChunkSize, Distance, Point, chunk_of, chunks_under, is_before, is_in_chunk, is_square,
 }
@@ -118,25 +119,7 @@ fn Window.overlapping(self, area: Area) -> List<read Placed<Thing>> {
     for x in owners.left..owners.right + 1 {
       invariant if @is_sound() { @has_found(area, found, owners, x, y) }
 
-      nearby = @features_of(Point { x, y }).near(area)
-      spec before = found
-      prove if @is_sound() {
-        has_distinct_ids(nearby)
-          and every each in nearby { each.id.owner == Point { x, y } and @has(each) }
-      }
-
-      for at, feature in nearby {
-        invariant before.size <= found.size
-          and every i in 0..before.size { identical(found[i], before[i]) }
-        invariant every i in before.size..found.size {
-          found[i].area.overlaps(area) and any k in 0..at { identical(nearby[k].value, found[i]) }
-        }
-
-        invariant is_searched(nearby[..at], area, found)
-        invariant if @is_sound() { has_no_repeats(found) }
-
-        if feature.area.overlaps(area) { found.push(feature.value) }
-      }
+      found.append(@features_of(Point { x, y }).overlapping(area))
     }
   }
 
@@ -258,12 +241,6 @@ spec fn Window.has_found(
     and every owner: Point {
       if is_before(owner, owners, x, y) { is_searched(@features_at(owner), area, found) }
     }
-}
-
-spec fn has_no_repeats<Thing: Owned>(found: [read Placed<Thing>]) -> Bool {
-  every j in 0..found.size {
-    every i in 0..j { found[i].id != found[j].id }
-  }
 }
 
 spec fn is_searched<Thing: Owned>(

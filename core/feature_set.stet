@@ -1,0 +1,167 @@
+// One chunk's features, arranged so that a search passes over most of those that it doesn't want.
+
+import ./features { Placed, has_distinct_ids, has_no_repeats }
+import ./geometry { Area }
+
+// Neighbors are mostly close together in the list, and a run of them ends at each feature. The runs
+// nest as a binary tree does, so a search that goes backward can skip a long one in a single step.
+pub type FeatureSet<Thing: Owned> { pub readonly all: List<Frozen<Placed<Thing>>>, runs: List<Run> }
+  claim @runs.size == @all.size and are_runs_of(@runs, @all)
+
+// No feature of a run goes outside its bounds, or above its top priority.
+type Run { start: Size, bounds: Area, top_priority: Int }
+
+pub fn FeatureSet.new(take features: List<Frozen<Placed<Thing>>>) -> FeatureSet<Thing> {
+  claim is_permutation(result.all, old features)
+  claim if has_distinct_ids(old features) { has_distinct_ids(result.all) }
+
+  features.sort_with((a, b) => is_listed_before(a.area, b.area))
+  var runs = List<Run>()
+  runs.reserve(features.size)
+  for at, feature in features {
+    invariant runs.size == at and are_runs_of(runs, features)
+
+    var run = Run { start: at, bounds: feature.area, top_priority: feature.priority }
+
+    // A run takes in the two before it if they're equally long.
+    if runs.last() is some(second)
+        and runs[..second.start].last() is some(first)
+        and second.start - first.start == at - second.start {
+      run = first.joined(second).joined(run)
+    }
+
+    runs.push(run)
+  }
+
+  FeatureSet { all: features, runs }
+}
+
+fn Run.joined(self, next: Run) -> Run {
+  Run {
+    start: @start,
+    bounds: Area {
+      left: min(@bounds.left, next.bounds.left),
+      top: min(@bounds.top, next.bounds.top),
+      right: max(@bounds.right, next.bounds.right),
+      bottom: max(@bounds.bottom, next.bounds.bottom),
+    },
+    top_priority: max(@top_priority, next.top_priority),
+  }
+}
+
+// This order only affects speed. Areas of a like shape go together, so that a long one doesn't
+// widen the bounds of a run of short ones. Those are in Z-order, on a grid of cells of that shape.
+fn is_listed_before(a: Area, b: Area) -> Bool {
+  (x_shift, y_shift) = shape_of(a)
+  if (x_shift, y_shift) != shape_of(b) { return (x_shift, y_shift) < shape_of(b) }
+  (a_x, a_y) = (a.left >> x_shift, a.top >> y_shift)
+  (b_x, b_y) = (b.left >> x_shift, b.top >> y_shift)
+
+  // The coordinate that differs in the higher bit decides.
+  if (a_x ^ b_x).leading_zeros() < (a_y ^ b_y).leading_zeros() { a_x < b_x } else { a_y < b_y }
+}
+
+// Rounds the width and the height down to powers of 16, and returns each as a count of bits.
+fn shape_of(area: Area) -> (Int, Int) {
+  ((area.width().bit_width() - 1).round_down(4), (area.height().bit_width() - 1).round_down(4))
+}
+
+// Returns the features that overlap an area, in no useful order.
+pub fn FeatureSet.overlapping(self, area: Area) -> List<read Placed<Thing>> {
+  from self
+
+  claim every feature in @all {
+    if feature.area.overlaps(area) { result.any(each => identical(each, feature.value)) }
+  }
+
+  claim every each in result {
+    each.area.overlaps(area) and @all.any(feature => identical(each, feature.value))
+  }
+
+  claim if has_distinct_ids(@all) { has_no_repeats(result) }
+
+  var found = List<read Placed<Thing>>(), end = @all.size
+  while @find_last(area, Int.min_value(), end) is some(at) {
+    invariant 0 <= end <= @all.size
+    invariant every i in end..@all.size {
+      if @all[i].area.overlaps(area) { found.any(each => identical(each, @all[i].value)) }
+    }
+
+    invariant every each in found {
+      each.area.overlaps(area) and any i in end..@all.size { identical(each, @all[i].value) }
+    }
+
+    invariant if has_distinct_ids(@all) { has_no_repeats(found) }
+
+    found.push(@all[at].value)
+    end = at
+  }
+
+  found
+}
+
+// Whether a test passes for any feature that overlaps this one, and whose priority isn't lower.
+pub fn FeatureSet.any_rival(
+  self,
+  feature: Placed<Thing>,
+  passes: fn(Placed<Thing>) -> Bool,
+) -> Bool {
+  claim result == any rival in @all {
+    is_wanted(rival, feature.area, feature.priority) and passes(rival)
+  }
+
+  var end = @all.size
+  while @find_last(feature.area, feature.priority, end) is some(at) {
+    invariant 0 <= end <= @all.size
+    invariant every i in end..@all.size {
+      not (is_wanted(@all[i], feature.area, feature.priority) and passes(@all[i]))
+    }
+
+    if passes(@all[at]) { return true }
+    end = at
+  }
+
+  false
+}
+
+// Finds the last feature before an index that overlaps the area, and has at least this priority.
+fn FeatureSet.find_last(self, area: Area, min_priority: Int, before: Size) -> Size? {
+  require before <= @all.size
+
+  claim if result is some(at) { at < before and is_wanted(@all[at], area, min_priority) }
+  claim every i in (result else -1) + 1..before { not is_wanted(@all[i], area, min_priority) }
+
+  var end = before
+  while end > 0 {
+    invariant end <= before
+      and every i in end..before { not is_wanted(@all[i], area, min_priority) }
+
+    run = @runs[end - 1]
+    if run.top_priority < min_priority or not run.bounds.overlaps(area) {
+      end = run.start
+      continue
+    }
+
+    end -= 1
+    if @all[end].priority >= min_priority and @all[end].area.overlaps(area) { return end }
+  }
+
+  none
+}
+
+spec fn is_wanted<Thing: Owned>(feature: Placed<Thing>, area: Area, min_priority: Int) -> Bool {
+  feature.priority >= min_priority and feature.area.overlaps(area)
+}
+
+// Whether each run holds for the features from its start up to its own index.
+spec fn are_runs_of<Thing: Owned>(runs: [Run], features: [Frozen<Placed<Thing>>]) -> Bool {
+  runs.size <= features.size and every last, run in runs {
+    run.start <= last and every i in run.start..last + 1 {
+      features[i].priority <= run.top_priority
+        and run.bounds.left <= features[i].area.left
+        and run.bounds.top <= features[i].area.top
+        and features[i].area.right <= run.bounds.right
+        and features[i].area.bottom <= run.bounds.bottom
+    }
+  }
+}
