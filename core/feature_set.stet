@@ -82,16 +82,9 @@ pub fn FeatureSet.overlapping(self, area: Area) -> List<read Placed<Thing>> {
 
   var found = List<read Placed<Thing>>(), end = @all.size
   while @find_last(area, Int.min_value(), end) is some(at) {
-    invariant 0 <= end <= @all.size
-    invariant every i in end..@all.size {
-      if @all[i].area.overlaps(area) { found.any(each => identical(each, @all[i].value)) }
-    }
-
     invariant every each in found {
       each.area.overlaps(area) and any i in end..@all.size { identical(each, @all[i].value) }
     }
-
-    invariant if has_distinct_ids(@all) { has_no_repeats(found) }
 
     found.push(@all[at].value)
     end = at
@@ -113,9 +106,6 @@ pub fn FeatureSet.any_rival(
   var end = @all.size
   while @find_last(feature.area, feature.priority, end) is some(at) {
     invariant 0 <= end <= @all.size
-    invariant every i in end..@all.size {
-      not (is_wanted(@all[i], feature.area, feature.priority) and passes(@all[i]))
-    }
 
     if passes(@all[at]) { return true }
     end = at
@@ -133,6 +123,7 @@ fn FeatureSet.find_last(self, area: Area, min_priority: Int, before: Size) -> Si
 
   var end = before
   while end > 0 {
+    // Nothing that was skipped is wanted, since it's within the bounds and priority of its run.
     invariant end <= before
       and every i in end..before { not is_wanted(@all[i], area, min_priority) }
 

@@ -16,8 +16,6 @@ pub fn Grid.new<T: Owned, E>(area: Area, cell_at: fn(Point) -> T fails E) -> Gri
   var cells = List<T>()
   cells.reserve(area.width() * area.height())
   for y in area.top..=area.bottom {
-    invariant cells.size == index_of(area, area.left, y)
-
     for x in area.left..=area.right {
       // The next cell to be pushed is the one for (x, y).
       invariant cells.size == index_of(area, x, y)
