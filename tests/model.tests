@@ -2,7 +2,9 @@
 
 import fnv
 import splitmix
-import strata { Area, FeatureId, LookError, Placed, Point, Viewer, World }
+import strata {
+  Area, Chunk, Feature, FeatureId, FeatureLayer, LookError, Placed, Point, View, Viewer, World,
+}
 import ./recipes {
   Distances, Recipe, add_last, is_unlucky, sound, clash, digest_of, feature_layer, features_from,
   fingerprint, hash_at, read_all, reads_of, world_of,
@@ -333,6 +335,27 @@ test "an area is the same after any tour as in a new world" (
   place: Place,
 ) {
   compare_with_new_world(sound(recipes), layers_at_first, seed, steps, place.area())
+}
+
+fn make_weeds(chunk: Chunk, _earlier: View<u64, u64>) -> List<Feature<u64>> {
+  features_from(chunk.seed, chunk.area, 2)
+}
+
+// As when the next version of a game has a new layer. The proofs only cover one that's added last.
+test "a layer that's put in ahead of others doesn't change them" (
+  recipes: [Recipe; 3],
+  seed: u64,
+  place: Place,
+) {
+  (layers, ahead_of) = (sound(recipes), each(0..3))
+  weeds = FeatureLayer { name: "weeds" }
+  var before = world_of(layers, seed), after = world_of(layers[..ahead_of], seed)
+  after.add_features(weeds, 5, make_weeds, reads_of(layers[..ahead_of], [1, 1, 1]), reach: 2)
+  for count in ahead_of + 1..=3 { add_last(edit after, layers[..count]) }
+
+  reads = reads_of(layers, distances_of(:ann))
+  expect read_all(after.look(after.add_viewer(reads + [weeds.within(0)]), place.area()), reads)
+    == read_all(before.look(before.add_viewer(reads), place.area()), reads)
 }
 
 // The area is wide, so that it often has several chunks that fail, and overlaps the tour's.
