@@ -6,6 +6,14 @@
   chain of features of any length, and an endless world has no end of the chain to start from.
 - **Do features of different layers compete?** Here they don't. An earlier layer can't know of a later
   one, so the later layer's generator reads the earlier one and keeps out of its way.
+- **Should a world refuse another world's viewer?** Here it can't tell, since a `Viewer` is only a
+  number, so `cave.remove_viewer(overworld_viewer)` can remove someone else with no error. Putting the
+  seed in each viewer would catch most cases, but not two worlds of one seed. Catching those needs an
+  id from the caller in `World.new`. Importers can't compare viewers or key a Map by them either, and
+  if they could, two worlds' viewers would collide there too.
+- **Should one look have a limit?** Here it has none, so a look at a million tiles square takes 10 GB
+  in two seconds, and goes on until memory runs out. A limit on its chunks, set by the caller, would
+  make that an error. It would also catch a reach that's far too long for its layer's chunks.
 - **How many dimensions?** Two, with whole-number coordinates and square chunks.
 
 ## Rules that must always hold
@@ -27,4 +35,3 @@
 - Areas include all four bounds. Features that lie side by side, with no tile in common, don't overlap.
 - A feature's anchor needn't be inside its area. Reach and distances are measured from the chunk's sides.
 - A layer that settles overlaps counts its proposals and its survivors as separate chunks.
-- A `Viewer` means something only to the world that it came from, or a copy of that world.

@@ -67,15 +67,20 @@ seed and the top left corner.
 - **A feature is removed if a stronger proposal of its layer overlaps it,** even one that's removed
   too. A higher priority is stronger, and ties go by a stable lot. Pass `overlap: :allow` to keep them
   all, or `overlap: :settle_if(clash)` to test shapes more closely than by their areas.
+- **Use a viewer only with the world that added it,** or a later copy. Another world can mistake it
+  for one of its own, and move or remove that one with no error.
+- **Choose chunks that aren't much smaller than a layer's reach and distances.** Each chunk is handed
+  all the chunks that it may read, so the time grows with the fourth power of that ratio. A first look
+  at a layer with a reach of 1,024 takes 25 s in chunks of 16, and under 1 ms in chunks of 256.
 - **Size.** The world extends 2^61 tiles from the origin each way, and a look that needs more fails.
   Only memory limits the area of one look, so check one that a stranger chooses.
 
 ## What's proved, and what's tested
 Proved, for any stack of layers and after any series of calls:
-- **History doesn't matter.** Two worlds with the same seed and layers give the same view of an area,
-  whatever each has visited or released, even if one has had more layers added. Apart from
-  `:beyond_edge`, a look fails exactly when its viewer is unknown or it needs a chunk that could never
-  be made.
+- **History doesn't matter.** Two worlds with the same seed, and the same layers in the same order,
+  give the same view of an area, whatever each has visited or released. One may have more layers after
+  those. Apart from `:beyond_edge`, a look fails exactly when its viewer is unknown or it needs a chunk
+  that could never be made.
 - **A tile** is the one that the generator made for the one chunk that has its point.
 - **A feature belongs to one chunk.** A chunk accepts its proposals exactly when each is anchored in
   it and within reach, and keeps them as they were given. `view.features` returns just the layer's
@@ -86,11 +91,13 @@ Proved, for any stack of layers and after any series of calls:
   Under no rule does a lower priority win.
 - **A read succeeds exactly when it's within a declared distance,** for generators and viewers alike.
 - **A chunk's seeds** depend only on the world's seed, its layer's name and its position.
-- **The chunks in memory** are exactly those that some viewer can read from where it last looked, and
-  all that those are made from. A look that fails leaves the viewers and that set as they were.
+- **The chunks that a world keeps** are exactly those that some viewer can read from where it last
+  looked, and all that those are made from. A look that fails leaves the viewers and that set as they
+  were. A `View` that you keep holds on to its own chunks as well.
 
 Where the proofs stop:
-- They're about calls that return or fail. They don't rule out a panic, such as an overflow.
+- They're about calls that return or fail. They don't rule out a panic, such as an overflow, and say
+  nothing of time.
 - They're checked at the tile and feature types of this package's own code and its demo, and not at
   yours. Your release doesn't prove them again.
 - core/world_laws.stet has the rules that compare calls, and the others are claims in core/world.stet,
@@ -102,6 +109,9 @@ Only tested:
 - A look that fails reports the same chunk whatever was loaded before, and says what went wrong.
 - A look is only refused as `:beyond_edge` at the edge, and nothing overflows there or at the largest
   sizes. A layer or a viewer is only refused for a bad name or a bad read.
+- A new layer that's put in ahead of others doesn't change them.
+- Settling and searching stay quick with 160,000 features in a chunk, even if they're long, piled up
+  or mixed with vast ones.
 - No chunk is made again while it's in memory, and the two counts of chunks are right.
 
 The tests also compare generated stacks of layers with a plain model and with a new world, while
