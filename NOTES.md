@@ -1,11 +1,6 @@
 # Notes
 
 ## Open questions about the spec
-- **Does a feature that lost still knock out weaker ones?** Here it does. If A beats B and B beats C,
-  only A survives, even when A and C don't touch. Letting C back in would make its fate depend on a
-  chain of features of any length, and an endless world has no end of the chain to start from.
-- **Do features of different layers compete?** Here they don't. An earlier layer can't know of a later
-  one, so the later layer's generator reads the earlier one and keeps out of its way.
 - **Should a world refuse another world's viewer?** Here it can't tell, since a `Viewer` is only a
   number, so `cave.remove_viewer(overworld_viewer)` can remove someone else with no error. Putting the
   seed in each viewer would catch most cases, but not two worlds of one seed. Catching those needs an
@@ -14,7 +9,6 @@
 - **Should one look have a limit?** Here it has none, so a look at a million tiles square takes 10 GB
   in two seconds, and goes on until memory runs out. A limit on its chunks, set by the caller, would
   make that an error. It would also catch a reach that's far too long for its layer's chunks.
-- **How many dimensions?** Two, with whole-number coordinates and square chunks.
 
 ## Rules that must always hold
 1. An area is the same whatever was visited or released before it.
@@ -25,6 +19,11 @@
 6. The chunks in memory are exactly those that some viewer still needs.
 
 ## Other rules
+- Worlds have two dimensions, with whole-number coordinates and square chunks.
+- Under the default rule, a feature that lost still removes weaker ones. If A beats B and B beats C,
+  only A survives, even when A and C don't touch. Otherwise C's fate could hang on an endless chain.
+- Features compete only within their own layer. To keep out of an earlier layer's way, a generator
+  reads it.
 - A new release of the package never changes a chunk's seeds, a feature's seed or the winner of a tie.
 - A layer can read only layers that were added before it, each once, and no two layers share a name.
 - Adding a layer, even while viewers are looking, never changes the others. Renaming one changes its seeds.
