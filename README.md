@@ -47,6 +47,7 @@ seed and the top left corner.
 ## The calls
 | Call | What it does |
 |-|-|
+| `World.new(seed, name)` | Makes a world with no layers. The name is empty by default, and changes nothing that's generated. |
 | `world.add_tiles(layer, chunk_size, generate, reads)` | Adds a layer with a tile at each point. Its generator returns a `Grid` of exactly its chunk. |
 | `world.add_features(layer, chunk_size, generate, reads, reach, overlap)` | Adds a layer of features, which may stick out of their chunks by `reach`. |
 | `layer.within(distance)` | Declares a read, up to this far beyond each side of a chunk or a viewer's area. |

@@ -18,6 +18,7 @@ import ./view { Content, View }
 
 pub type World<Tile: Owned, Thing: Owned> {
   pub readonly seed: u64,
+  pub readonly name: Text,
   // How many chunks have been made so far, including those that were made again after a release.
   pub readonly chunks_made: Int = 0,
   stages: Stages<Tile, Thing>,
@@ -42,7 +43,8 @@ pub type World<Tile: Owned, Thing: Owned> {
 
   // Only adding a layer changes the layers, and it leaves those that were there as they were.
   claim every pub method except [add_tiles, add_features] { identical(@stages, old @stages) }
-  claim every pub method { (old @stages).grows_into(@stages) and @seed == old @seed }
+  claim every pub method { (old @stages).grows_into(@stages) }
+  claim every pub method { @seed == old @seed and @name == old @name }
 
   // Only looking and leaving change what a viewer needs.
   claim every pub method except [look, remove_viewer] {
@@ -56,11 +58,13 @@ pub type Viewer { number: Int }
 // What a viewer reads, and the chunks that it needs where it last looked.
 type Watch { reads: ProofOnly<List<Read>>, inputs: List<Input>, plan: Plan = [] }
 
-pub fn World.new(seed: u64) -> World<Tile, Thing> {
-  claim result.seed == seed and result.stages.all.is_empty() and result.viewers.is_empty()
+// The name changes nothing that's generated.
+pub fn World.new(seed: u64, name: Str = "") -> World<Tile, Thing> {
+  claim result.seed == seed and result.name == name
+  claim result.stages.all.is_empty() and result.viewers.is_empty()
   claim result.is_sound()
 
-  World { seed, stages: Stages.new(), store: Store.new() }
+  World { seed, name, stages: Stages.new(), store: Store.new() }
 }
 
 // Adds a layer of tiles, whose generator returns a grid of exactly its chunk's area.
