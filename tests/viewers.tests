@@ -23,3 +23,23 @@ test "a world's name changes nothing that's generated" {
   named = with_ground(World.new(42, each("overworld", "cave")))
   expect unnamed.name == "" and tiles_at_home(named) == tiles_at_home(unnamed)
 }
+
+// Each world has one viewer, so the two are both their world's first.
+fn refuses_the_others_viewer(take one: World<u64, Text>, take other: World<u64, Text>) {
+  (stranger, own) = (one.add_viewer([ground.within(0)]), other.add_viewer([ground.within(0)]))
+  _ = one.look(stranger, home)
+  _ = other.look(own, home)
+  expect other.look(stranger, Area(1000, 1000, 1, 1)) fails :unknown_viewer
+  expect other.remove_viewer(stranger) fails :unknown_viewer
+  expect other.chunks_loaded() == 4 and other.chunks_made == 4
+  expect other.look(own, home) succeeds
+}
+
+test "a viewer from a world with another seed is refused" {
+  refuses_the_others_viewer(with_ground(World.new(42)), with_ground(World.new(43)))
+}
+
+test "a viewer from a world with another name is refused" {
+  (one, other) = each(("overworld", "cave"), ("", "cave"), ("cave", ""), ("cave", "Cave"))
+  refuses_the_others_viewer(with_ground(World.new(42, one)), with_ground(World.new(42, other)))
+}
