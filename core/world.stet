@@ -135,6 +135,7 @@ pub fn World.add_viewer(edit self, reads: [Read]) -> Viewer fails SetupError {
 // Removes a viewer, and releases the chunks that only it needed.
 pub fn World.remove_viewer(edit self, viewer: Viewer) fails LookError {
   claim succeeds == (old @viewers).has(viewer) and not @viewers.has(viewer)
+  claim if fails { fails :unknown_viewer and identical(self, old self) }
   claim every other: Viewer {
     other == viewer or identical(@viewers.get(other), (old @viewers).get(other))
   }
@@ -174,6 +175,7 @@ pub fn World.look(edit self, viewer: Viewer, area: Area) -> View<Tile, Thing> fa
   }
 
   claim if fails { identical(@viewers, old @viewers) }
+  claim if fails :unknown_viewer { identical(self, old self) }
   claim every other: Viewer {
     other == viewer or identical(@viewers.get(other), (old @viewers).get(other))
   }

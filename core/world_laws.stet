@@ -12,6 +12,46 @@ pub proof fn keeps_just_what_is_needed<Tile: Owned, Thing: Owned>(
     == any _, watch in world.viewers { is_planned(watch.plan, id) }
 }
 
+// A viewer never changes a world of another seed or name. The two worlds may have had any history,
+// so this covers a viewer that's used long after it was added, or after it was removed.
+pub fn strangers_are_refused<Tile: Owned, Thing: Owned>(
+  edit home: World<Tile, Thing>,
+  edit other: World<Tile, Thing>,
+  reads: [Read],
+  area: Area,
+) -> Bool fails SetupError {
+  require home.seed != other.seed or home.name != other.name
+
+  claim identical(other, old other)
+  claim if succeeds { result }
+
+  stranger = home.add_viewer(reads)
+  var refusals = 0
+  _ = other.look(stranger, area) catch e {
+    if e is :unknown_viewer { refusals += 1 }
+  }
+
+  other.remove_viewer(stranger) catch e {
+    if e is :unknown_viewer { refusals += 1 }
+  }
+
+  refusals == 2
+}
+
+// Two worlds that differ in seed or name never add equal viewers.
+pub fn viewers_differ<Tile: Owned, Thing: Owned>(
+  edit a: World<Tile, Thing>,
+  a_reads: [Read],
+  edit b: World<Tile, Thing>,
+  b_reads: [Read],
+) -> Bool fails SetupError {
+  require a.seed != b.seed or a.name != b.name
+
+  claim if succeeds { result }
+
+  a.add_viewer(a_reads) != b.add_viewer(b_reads)
+}
+
 // Two worlds with the same layers give the same view of an area, whatever each has visited or
 // released. The second may have more layers, which were added at any time.
 pub fn history_is_ignored<Tile: Owned, Thing: Owned>(
