@@ -1,11 +1,6 @@
 # Notes
 
 ## Open questions about the spec
-- **Should a world refuse another world's viewer?** Here it can't tell, since a `Viewer` is only a
-  number, so `cave.remove_viewer(overworld_viewer)` can remove someone else with no error. Putting the
-  seed in each viewer would catch most cases, but not two worlds of one seed. Catching those needs an
-  id from the caller in `World.new`. Importers can't compare viewers or key a Map by them either, and
-  if they could, two worlds' viewers would collide there too.
 - **Should one look have a limit?** Here it has none, so a look at a million tiles square takes 10 GB
   in two seconds, and goes on until memory runs out. A limit on its chunks, set by the caller, would
   make that an error. It would also catch a reach that's far too long for its layer's chunks.
@@ -17,6 +12,7 @@
 4. Reading beyond a declared distance is always an error, even if that ground happens to be loaded.
 5. A chunk's seed depends only on the world's seed, its layer's name and its position.
 6. The chunks in memory are exactly those that some viewer still needs.
+7. A viewer from a world with another seed or name never changes this world.
 
 ## Other rules
 - Worlds have two dimensions, with whole-number coordinates and square chunks.

@@ -68,8 +68,11 @@ seed and the top left corner.
 - **A feature is removed if a stronger proposal of its layer overlaps it,** even one that's removed
   too. A higher priority is stronger, and ties go by a stable lot. Pass `overlap: :allow` to keep them
   all, or `overlap: :settle_if(clash)` to test shapes more closely than by their areas.
-- **Use a viewer only with the world that added it,** or a later copy. Another world can mistake it
-  for one of its own, and move or remove that one with no error.
+- **A viewer belongs to the world that added it,** and to later copies of that world. One from a world
+  with another seed or name is refused as `:unknown_viewer`, and never equals one of this world's, so
+  you can compare viewers and key a Map by them. Worlds with the same seed and the same name, such as
+  a world and its copy, can mistake each other's viewers for their own with no error. So if two worlds
+  share a seed, give them different names.
 - **Choose chunks that aren't much smaller than a layer's reach and distances.** Each chunk is handed
   all the chunks that it may read, so the time grows with the fourth power of that ratio. A first look
   at a layer with a reach of 1,024 takes 25 s in chunks of 16, and under 1 ms in chunks of 256.
@@ -95,6 +98,8 @@ Proved, for any stack of layers and after any series of calls:
 - **The chunks that a world keeps** are exactly those that some viewer can read from where it last
   looked, and all that those are made from. A look that fails leaves the viewers and that set as they
   were. A `View` that you keep holds on to its own chunks as well.
+- **A viewer from a world with another seed or name** is refused, and leaves this world just as it
+  was. The viewers of two such worlds are never equal.
 
 Where the proofs stop:
 - They're about calls that return or fail. They don't rule out a panic, such as an overflow, and say

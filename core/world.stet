@@ -36,6 +36,7 @@ pub type World<Tile: Owned, Thing: Owned> {
   // A chunk is held just by the viewers that need it.
   claim every id: ChunkId { @store.holds(id) == holds_by(@viewers, id) }
   claim every viewer, _ in @viewers { viewer.number < @viewers_added }
+  claim every viewer, _ in @viewers { viewer.world_seed == @seed and viewer.world_name == @name }
   claim every _, watch in @viewers { @stages.declares(watch.inputs, watch.reads) }
 
   // A stage's seed comes from the world's seed and its layer's name, and from nothing else.
@@ -51,14 +52,17 @@ pub type World<Tile: Owned, Thing: Owned> {
     every viewer, watch in old @viewers { identical(@viewers.get(viewer), watch) }
   }
 
-// Stands for a player, a camera or anything else that looks at a world. Use it only with the world
-// that it came from.
-pub type Viewer { number: Int }
+// Stands for a player, a camera or anything else that looks at a world. A world with another seed
+// or name refuses it. It holds the whole name, since two names could share a hash.
+pub type Viewer { world_seed: u64, world_name: Text, number: Int }
+
+pub Viewer is Equal
 
 // What a viewer reads, and the chunks that it needs where it last looked.
 type Watch { reads: ProofOnly<List<Read>>, inputs: List<Input>, plan: Plan = [] }
 
-// The name changes nothing that's generated.
+// The name tells this world's viewers from those of other worlds with its seed. It changes nothing
+// that's generated.
 pub fn World.new(seed: u64, name: Str = "") -> World<Tile, Thing> {
   claim result.seed == seed and result.name == name
   claim result.stages.all.is_empty() and result.viewers.is_empty()
@@ -126,7 +130,7 @@ pub fn World.add_viewer(edit self, reads: [Read]) -> Viewer fails SetupError {
 
   claim every other, _ in @viewers { (old @viewers).has(other) or (succeeds and other == result) }
 
-  viewer = Viewer { number: @viewers_added }
+  viewer = Viewer { world_seed: @seed, world_name: @name, number: @viewers_added }
   @viewers[viewer] = Watch { reads: proof_only(reads), inputs: @stages.inputs(reads) }
   @viewers_added += 1
   viewer

@@ -1,5 +1,6 @@
 #!/bin/sh
-# Releases the README's example as a program of its own, which has added this package.
+# Releases the README's example as a program of its own, which has added this package. Then checks
+# that such a program can compare viewers and key a Map by them.
 set -eu
 
 package=$PWD
@@ -25,3 +26,19 @@ Town 17 at (6, 20), Town 55 at (17, 17), Town 78 at (16, 6)
 Town 17 at (1000020, -4), Town 26 at (1000006, 17), Town 32 at (1000026, 22), Town 21 at (1000009, 2)
 Town 17 at (6, 20), Town 55 at (17, 17), Town 78 at (16, 6)
 END
+
+cat > src/main.stet << 'END'
+import worlds/strata { Viewer, World }
+
+fn main() {
+  var overworld = World<Int, Text>.new(42, "overworld"), cave = World<Int, Text>.new(42, "cave")
+  (ann, bo, cy) = (overworld.add_viewer([]), overworld.add_viewer([]), cave.add_viewer([]))
+  var names = Map<Viewer, Text>()
+  names[ann] = "Ann"
+  names[bo] = "Bo"
+  names[cy] = "Cy"
+  Console.print("{names.size} {names[ann]} {ann == names.keys()[0]} {ann == bo} {ann == cy}")
+}
+END
+stet run src/main.stet > ../viewers.txt
+echo "3 Ann true false false" | diff - ../viewers.txt

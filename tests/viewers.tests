@@ -43,3 +43,14 @@ test "a viewer from a world with another name is refused" {
   (one, other) = each(("overworld", "cave"), ("", "cave"), ("cave", ""), ("cave", "Cave"))
   refuses_the_others_viewer(with_ground(World.new(42, one)), with_ground(World.new(42, other)))
 }
+
+test "a copy of a world accepts the viewers that it had, and refuses another world's" {
+  var overworld = with_ground(World.new(42, "overworld")), cave = with_ground(World.new(42, "cave"))
+  reads = [ground.within(0)]
+  (ann, bo, cy) = (overworld.add_viewer(reads), overworld.add_viewer(reads), cave.add_viewer(reads))
+  var saved = copy overworld
+  overworld.remove_viewer(ann)
+  expect saved.look(ann, home) succeeds
+  expect saved.look(bo, home) succeeds
+  expect saved.look(cy, home) fails :unknown_viewer
+}
