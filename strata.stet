@@ -21,6 +21,7 @@ import ./core/world
 
 // The world, and looking at it.
 pub type World<Tile: Owned, Thing: Owned> = world.World<Tile, Thing>
+pub type ChunkLimit = world.ChunkLimit
 pub type Viewer = world.Viewer
 pub type View<Tile: Owned, Thing: Owned> = view.View<Tile, Thing>
 

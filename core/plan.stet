@@ -20,7 +20,7 @@ const whole_world = Area { left: -edge, top: -edge, right: edge - 1, bottom: edg
 // Returns none if the area, or a chunk that it depends on, goes past the edge of the world.
 pub fn plan_for(stages: [Outline], inputs: [Input], area: Area) -> Plan? {
   claim if reads_only_earlier(stages) and result is some(plan) {
-    is_exact(plan, stages, inputs, area)
+    is_exact(plan, stages, inputs, area) and is_within_edge(plan)
   }
 
   if not whole_world.covers(area) { return none }
@@ -39,6 +39,12 @@ pub fn plan_for(stages: [Outline], inputs: [Input], area: Area) -> Plan? {
       }
     }
 
+    invariant if reads_only_earlier(stages) {
+      every id: ChunkId {
+        if id.stage >= index and is_planned(plan, id) { whole_world.has(id.position) }
+      }
+    }
+
     spec before = plan
     blocks = copy plan[index]
     for done, block in blocks {
@@ -47,6 +53,8 @@ pub fn plan_for(stages: [Outline], inputs: [Input], area: Area) -> Plan? {
           == (is_planned(before, id)
             or any i in 0..done { is_source(stages, index, blocks[i], id) })
       }
+
+      invariant every i in 0..done { whole_world.covers(blocks[i]) }
 
       ground = ground_of(block, stage.chunk_size)
       if not whole_world.covers(ground) { return none }
@@ -169,6 +177,13 @@ pub spec fn reads_only_earlier(stages: [Outline]) -> Bool {
 
 pub spec fn is_planned(plan: Plan, id: ChunkId) -> Bool {
   id.stage < plan.size and plan[id.stage].any(block => block.has(id.position))
+}
+
+// A chunk is at least a tile wide, so the edge bounds the positions of chunks as it does tiles.
+pub spec fn is_within_edge(plan: Plan) -> Bool {
+  every id: ChunkId {
+    if is_planned(plan, id) { whole_world.has(id.position) }
+  }
 }
 
 pub spec fn blocks_with(plan: Plan, id: ChunkId) -> Int {

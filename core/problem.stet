@@ -18,6 +18,7 @@ SetupError is Shown {
 pub type LookError =
   | unknown_viewer
   | beyond_edge
+  | too_large(chunk_limit: Int)
   | chunk_failed(layer: Text, position: Point, problem: Problem)
 
 LookError is Shown {
@@ -25,6 +26,7 @@ LookError is Shown {
     match self {
       :unknown_viewer => "the viewer isn't in this world"
       :beyond_edge => "the area needs ground that's more than 2^61 tiles from the origin"
+      :too_large(limit) => "the look needs more chunks than the world's chunk_limit of {limit}"
       :chunk_failed(layer, position, problem) => "chunk {position} of {layer} failed: {problem}"
     }
   }

@@ -57,6 +57,13 @@ pub fn Store.let_go(edit self, ids: [ChunkId]) {
   }
 }
 
+pub spec fn Store.ids(self) -> [ChunkId] {
+  claim result.size == @size() and result.all_distinct(id => id)
+  claim every id: ChunkId { result.has(id) == (@get(id) is not none) }
+
+  @chunks.keys()
+}
+
 pub spec fn Store.holds(self, id: ChunkId) -> Int {
   claim result >= 0 and (result > 0) == (@get(id) is not none)
 

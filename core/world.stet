@@ -7,8 +7,10 @@ import ./features { Feature, Placed }
 import ./geometry { Area, ChunkSize, Distance, Point }
 import ./grid { Grid }
 import ./layers { FeatureLayer, Read, TileLayer }
+import ./need { need_counts_each_once, need_of }
 import ./plan {
-  ChunkId, Input, Plan, blocks_with, chunks_in, has_sources_first, is_exact, is_planned, plan_for,
+  ChunkId, Input, Plan, blocks_with, chunks_in, has_sources_first, is_exact, is_planned,
+  is_within_edge, plan_for,
 }
 import ./problem { LookError, Problem, SetupError }
 import ./settle { Overlap, beats }
@@ -16,9 +18,13 @@ import ./stages { Stages }
 import ./store { Store }
 import ./view { Content, View }
 
+pub type ChunkLimit = Int where it >= 1
+
 pub type World<Tile: Owned, Thing: Owned> {
   pub readonly seed: u64,
   pub readonly name: Text,
+  // The most chunks that one look may need, whether or not they're in memory.
+  pub readonly chunk_limit: ChunkLimit,
   // How many chunks have been made so far, including those that were made again after a release.
   pub readonly chunks_made: Int = 0,
   stages: Stages<Tile, Thing>,
@@ -39,13 +45,20 @@ pub type World<Tile: Owned, Thing: Owned> {
   claim every viewer, _ in @viewers { viewer.world_seed == @seed and viewer.world_name == @name }
   claim every _, watch in @viewers { @stages.declares(watch.inputs, watch.reads) }
 
+  // No viewer ever needs more chunks than the limit.
+  claim every _, watch in @viewers {
+    is_within_edge(watch.plan) and need_of(watch.plan) <= @chunk_limit
+  }
+
   // A stage's seed comes from the world's seed and its layer's name, and from nothing else.
   claim every stage in @stages.all { stage.seed == layer_seed(@seed, stage.layer) }
 
   // Only adding a layer changes the layers, and it leaves those that were there as they were.
   claim every pub method except [add_tiles, add_features] { identical(@stages, old @stages) }
   claim every pub method { (old @stages).grows_into(@stages) }
-  claim every pub method { @seed == old @seed and @name == old @name }
+  claim every pub method {
+    @seed == old @seed and @name == old @name and @chunk_limit == old @chunk_limit
+  }
 
   // Only looking and leaving change what a viewer needs.
   claim every pub method except [look, remove_viewer] {
@@ -63,12 +76,16 @@ type Watch { reads: ProofOnly<List<Read>>, inputs: List<Input>, plan: Plan = [] 
 
 // The name tells this world's viewers from those of other worlds with its seed. It changes nothing
 // that's generated.
-pub fn World.new(seed: u64, name: Str = "") -> World<Tile, Thing> {
-  claim result.seed == seed and result.name == name
+pub fn World.new(
+  seed: u64,
+  name: Str = "",
+  chunk_limit: ChunkLimit = 100_000,
+) -> World<Tile, Thing> {
+  claim result.seed == seed and result.name == name and result.chunk_limit == chunk_limit
   claim result.stages.all.is_empty() and result.viewers.is_empty()
   claim result.is_sound()
 
-  World { seed, name, stages: Stages.new(), store: Store.new() }
+  World { seed, name, chunk_limit, stages: Stages.new(), store: Store.new() }
 }
 
 // Adds a layer of tiles, whose generator returns a grid of exactly its chunk's area.
@@ -170,16 +187,24 @@ pub fn World.look(edit self, viewer: Viewer, area: Area) -> View<Tile, Thing> fa
   // Whether it fails doesn't depend on what's in memory. That a plan is only refused at the edge of
   // the world is just tested.
   claim (fails :unknown_viewer) == not (old @viewers).has(viewer)
+  claim if (old @viewers).get(viewer) is some(before)
+      and plan_for(@stages.outlines, before.inputs, area) returns planned {
+    (fails :beyond_edge) == (planned is none)
+      and (fails :too_large(_)) == (planned is some(plan) and need_of(plan) > @chunk_limit)
+  }
+
   claim if (old self).is_sound()
       and (old @viewers).get(viewer) is some(before)
       and plan_for(@stages.outlines, before.inputs, area) returns some(plan) {
-    succeeds == every id: ChunkId {
-      if is_planned(plan, id) { @stages.can_make(id) }
-    }
+    succeeds
+      == (need_of(plan) <= @chunk_limit and every id: ChunkId {
+        if is_planned(plan, id) { @stages.can_make(id) }
+      })
   }
 
   claim if fails { identical(@viewers, old @viewers) }
   claim if fails :unknown_viewer { identical(self, old self) }
+  claim if fails :too_large(limit) { limit == @chunk_limit and identical(self, old self) }
   claim every other: Viewer {
     other == viewer or identical(@viewers.get(other), (old @viewers).get(other))
   }

@@ -12,6 +12,19 @@ pub proof fn keeps_just_what_is_needed<Tile: Owned, Thing: Owned>(
     == any _, watch in world.viewers { is_planned(watch.plan, id) }
 }
 
+// What the limit counts is just what would be in memory if the viewer were the only one.
+pub proof fn a_lone_viewer_loads_its_need<Tile: Owned, Thing: Owned>(
+  world: World<Tile, Thing>,
+  viewer: Viewer,
+) {
+  require every other: Viewer { world.viewers.has(other) == (other == viewer) }
+
+  claim world.chunks_loaded() == need_of(world.viewers[viewer].plan)
+  claim world.chunks_loaded() <= world.chunk_limit
+
+  need_counts_each_once(world.viewers[viewer].plan, world.store.ids())
+}
+
 // A viewer never changes a world of another seed or name. The two worlds may have had any history,
 // so this covers a viewer that's used long after it was added, or after it was removed.
 pub fn strangers_are_refused<Tile: Owned, Thing: Owned>(

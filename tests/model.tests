@@ -196,8 +196,8 @@ type Tour {
 
 type Outcome = saw(List<u64>) | refused(LookError)
 
-fn Tour.new(recipes: [Recipe], layers: Int, seed: u64) -> Tour {
-  Tour { recipes: copy recipes, layers, world: world_of(recipes[..layers], seed) }
+fn Tour.new(recipes: [Recipe], layers: Int, seed: u64, limit: Int = 100_000) -> Tour {
+  Tour { recipes: copy recipes, layers, world: world_of(recipes[..layers], seed, limit) }
 }
 
 fn Tour.look(edit self, who: Who, area: Area) -> Outcome {
@@ -224,10 +224,12 @@ fn compare_with_model(
   recipes: [Recipe],
   layers_at_first: Int,
   seed: u64,
-  steps: Steps,
+  steps: [Step],
   origin: Point = Point { x: 0, y: 0 },
+  limit: Int = 100_000,
 ) {
-  var tour = Tour.new(recipes, layers_at_first, seed), model = Model { seed, recipes: copy recipes }
+  var tour = Tour.new(recipes, layers_at_first, seed, limit)
+  var model = Model { seed, recipes: copy recipes }
   var needs_of = Map<Who, Set<Need>>(), needed = Set<Need>()
   for step in steps {
     var made = tour.world.chunks_made
@@ -240,7 +242,9 @@ fn compare_with_model(
         model.add_needs(edit needs, layers, distances_of(who), area)
         missing = needs.difference(needed)
         faults = model.first_faults(needs)
-        if faults.first() is some(fault) {
+        if needs.size > limit {
+          expect outcome == :refused(:too_large(limit))
+        } else if faults.first() is some(fault) {
           expect outcome is :refused(:chunk_failed(name, chunk, problem))
             and name == "{fault.layer()}"
             and faults.has(:generated(fault.layer(), chunk))
@@ -287,6 +291,21 @@ test "it still agrees when generators fail, and layers are added on the way" (
   steps: Steps,
 ) {
   compare_with_model(recipes, layers_at_first, seed, steps)
+}
+
+// The limit is just what the last look needs, or one less, so other looks fall on either side of
+// it.
+test "it still agrees on which looks are too large" (
+  recipes: [Recipe; 3],
+  seed: u64,
+  steps: Steps,
+  who: Who,
+  place: Place,
+) {
+  var needs = Set<Need>()
+  Model { seed, recipes: copy recipes }.add_needs(edit needs, 3, distances_of(who), place.area())
+  limit = max(1, needs.size - each(0, 1))
+  compare_with_model(recipes, 3, seed, steps + [:look(who, place)], limit: limit)
 }
 
 // Near the edge, these leave room for all that a look can depend on.

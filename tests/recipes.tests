@@ -154,8 +154,8 @@ pub fn add_last(edit world: World<u64, u64>, recipes: [Recipe]) {
   world.add_features(feature_layer(index), recipe.size, generate, reads, recipe.reach, overlap)
 }
 
-pub fn world_of(recipes: [Recipe], seed: u64) -> World<u64, u64> {
-  var world = World<u64, u64>.new(seed)
+pub fn world_of(recipes: [Recipe], seed: u64, limit: Int = 100_000) -> World<u64, u64> {
+  var world = World<u64, u64>.new(seed, chunk_limit: limit)
   for count in 1..=recipes.size { add_last(edit world, recipes[..count]) }
   world
 }
