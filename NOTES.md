@@ -1,9 +1,7 @@
 # Notes
 
 ## Open questions about the spec
-- **Should one look have a limit?** Here it has none, so a look at a million tiles square takes 10 GB
-  in two seconds, and goes on until memory runs out. A limit on its chunks, set by the caller, would
-  make that an error. It would also catch a reach that's far too long for its layer's chunks.
+None.
 
 ## Rules that must always hold
 1. An area is the same whatever was visited or released before it.
@@ -13,6 +11,9 @@
 5. A chunk's seed depends only on the world's seed, its layer's name and its position.
 6. The chunks in memory are exactly those that some viewer still needs.
 7. A viewer from a world with another seed or name never changes this world.
+8. No look succeeds that needs more chunks than the limit, and none within it is refused as too large.
+9. Whether a look is refused as too large never depends on what was visited, or on what other viewers
+   hold.
 
 ## Other rules
 - Worlds have two dimensions, with whole-number coordinates and square chunks.

@@ -47,7 +47,7 @@ seed and the top left corner.
 ## The calls
 | Call | What it does |
 |-|-|
-| `World.new(seed, name)` | Makes a world with no layers. The name is empty by default, and changes nothing that's generated. |
+| `World.new(seed, name, chunk_limit)` | Makes a world with no layers. The name is empty by default, and changes nothing that's generated. The limit is on the chunks that one look may need, and is 100,000 by default. |
 | `world.add_tiles(layer, chunk_size, generate, reads)` | Adds a layer with a tile at each point. Its generator returns a `Grid` of exactly its chunk. |
 | `world.add_features(layer, chunk_size, generate, reads, reach, overlap)` | Adds a layer of features, which may stick out of their chunks by `reach`. |
 | `layer.within(distance)` | Declares a read, up to this far beyond each side of a chunk or a viewer's area. |
@@ -75,16 +75,23 @@ seed and the top left corner.
   share a seed, give them different names.
 - **Choose chunks that aren't much smaller than a layer's reach and distances.** Each chunk is handed
   all the chunks that it may read, so the time grows with the fourth power of that ratio. A first look
-  at a layer with a reach of 1,024 takes 25 s in chunks of 16, and under 1 ms in chunks of 256.
+  at a layer with a reach of 1,024 takes under 1 ms in chunks of 256. In chunks of 16 the default
+  limit refuses it, but lets through a reach of 784, which takes a few seconds.
 - **Size.** The world extends 2^61 tiles from the origin each way, and a look that needs more fails.
-  Only memory limits the area of one look, so check one that a stranger chooses.
+- **A look that needs more chunks than `chunk_limit`** fails at once as `:too_large`. It runs no
+  generator and changes nothing. Its need is what `chunks_loaded()` would be afterwards if its viewer
+  were the only one, so chunks count even if they're in memory, and several viewers together can hold
+  more than the limit. The limit counts chunks and not bytes, so one vast chunk can still exhaust
+  memory.
+- **Where several errors apply,** `:unknown_viewer` comes first, then `:beyond_edge`, then
+  `:too_large`, then `:chunk_failed`.
 
 ## What's proved, and what's tested
 Proved, for any stack of layers and after any series of calls:
 - **History doesn't matter.** Two worlds with the same seed, and the same layers in the same order,
   give the same view of an area, whatever each has visited or released. One may have more layers after
-  those. Apart from `:beyond_edge`, a look fails exactly when its viewer is unknown or it needs a chunk
-  that could never be made.
+  those. Apart from `:beyond_edge`, a look fails exactly when its viewer is unknown, it needs more
+  chunks than its world's limit, or it needs a chunk that could never be made.
 - **A tile** is the one that the generator made for the one chunk that has its point.
 - **A feature belongs to one chunk.** A chunk accepts its proposals exactly when each is anchored in
   it and within reach, and keeps them as they were given. `view.features` returns just the layer's
@@ -100,14 +107,19 @@ Proved, for any stack of layers and after any series of calls:
   were. A `View` that you keep holds on to its own chunks as well.
 - **A viewer from a world with another seed or name** is refused, and leaves this world just as it
   was. The viewers of two such worlds are never equal.
+- **A look is refused as too large exactly when it needs more chunks than the limit,** unless its viewer
+  is unknown or it's beyond the edge. What was visited, and what other viewers hold, make no
+  difference. The need is the number of chunks that would be loaded if its viewer were the only one.
+  A refusal runs no generator and leaves the world just as it was. Counting a look's chunks always
+  ends, never overflows and allocates nothing.
 
 Where the proofs stop:
-- They're about calls that return or fail. They don't rule out a panic, such as an overflow, and say
-  nothing of time.
+- They're about calls that return or fail. Apart from that counting, they don't rule out a panic, such
+  as an overflow. They say nothing of time.
 - They're checked at the tile and feature types of this package's own code and its demo, and not at
   yours. Your release doesn't prove them again.
 - core/world_laws.stet has the rules that compare calls, and the others are claims in core/world.stet,
-  core/stages.stet and core/view.stet.
+  core/stages.stet, core/need.stet and core/view.stet.
 
 Only tested:
 - Seeds differ between worlds, layers and chunks. Chunks' seeds, features' seeds and the winners of
@@ -118,10 +130,12 @@ Only tested:
 - A new layer that's put in ahead of others doesn't change them.
 - Settling and searching stay quick with 160,000 features in a chunk, even if they're long, piled up
   or mixed with vast ones.
+- A look that's too large is refused quickly, however vast it is, and the default limit is 100,000.
 - No chunk is made again while it's in memory, and the two counts of chunks are right.
 
 The tests also compare generated stacks of layers with a plain model and with a new world, while
-several viewers move about, generators fail and layers are added.
+several viewers move about, generators fail, looks are too large and layers are added.
 
-Checked at run time, with a panic: a chunk size (1 to 2^60) or a distance (0 to 2^60) out of range, an
-empty `Area` or one that overflows an Int, and `grid.at` of a point outside the grid.
+Checked at run time, with a panic: a chunk size (1 to 2^60) or a distance (0 to 2^60) out of range, a
+`chunk_limit` below 1, an empty `Area` or one that overflows an Int, and `grid.at` of a point outside
+the grid.

@@ -14,6 +14,7 @@ import ./core/features
 import ./core/geometry
 import ./core/grid
 import ./core/layers
+import ./core/need
 import ./core/problem
 import ./core/settle
 import ./core/view
@@ -21,7 +22,7 @@ import ./core/world
 
 // The world, and looking at it.
 pub type World<Tile: Owned, Thing: Owned> = world.World<Tile, Thing>
-pub type ChunkLimit = world.ChunkLimit
+pub type ChunkLimit = need.ChunkLimit
 pub type Viewer = world.Viewer
 pub type View<Tile: Owned, Thing: Owned> = view.View<Tile, Thing>
 

@@ -1,7 +1,91 @@
 // How many chunks a plan needs. A chunk counts once, however many of the plan's blocks have it.
 
+part need_proofs
+
 import ./geometry { Area, Point, edge }
 import ./plan { ChunkId, Plan, is_planned, is_within_edge }
+
+pub type ChunkLimit = Int where it >= 1
+
+// This never visits the chunks, so its time and memory don't depend on how many there are.
+pub fn needs_more_than(plan: Plan, limit: ChunkLimit) -> Bool {
+  claim result == (need_of(plan) > limit)
+  claim never panics
+  claim terminates
+  claim never allocates
+
+  // One stage can have 2^124 chunks, so stopping early is what keeps the sum in range.
+  var need: i128 = 0
+  for done, blocks in plan {
+    invariant need == need_of(plan[..done]) and 0 <= need <= limit
+
+    need += count_positions(blocks)
+    if need > limit { return true }
+  }
+
+  false
+}
+
+// The rows are all alike until a block starts or ends, so each such band is counted at once.
+fn count_positions(blocks: [Area]) -> i128 {
+  claim result == in_rows(blocks, edge) and 0 <= result <= 1 << 124
+
+  var count: i128 = 0, top = -edge
+  while top < edge {
+    invariant -edge <= top <= edge and count == in_rows(blocks, top)
+    decreases edge - top
+
+    var bottom = edge - 1
+    for done, block in blocks {
+      invariant top <= bottom < edge and is_band(blocks[..done], top, bottom)
+
+      if block.top > top {
+        bottom = min(bottom, block.top - 1)
+      } else if block.bottom >= top {
+        bottom = min(bottom, block.bottom)
+      }
+    }
+
+    proof band_adds(blocks, top, bottom)
+    count += i128(count_in_row(blocks, top)) * i128(bottom - top + 1)
+    top = bottom + 1
+  }
+
+  count
+}
+
+// Each step crosses a gap, or the block that goes furthest from here. A plan's blocks all lie
+// around the same area, so a row takes only a few steps.
+fn count_in_row(blocks: [Area], y: Int) -> Int {
+  claim result == in_row(blocks, y, edge)
+
+  var count = 0, x = -edge
+  while x < edge {
+    invariant -edge <= x <= edge and count == in_row(blocks, y, x)
+    decreases edge - x
+
+    var run_end = x, gap_end = edge
+    for done, block in blocks {
+      invariant x <= run_end <= edge and x < gap_end <= edge
+      invariant every each in x..run_end { is_in(blocks, each, y) }
+      invariant run_end > x or every each in x..gap_end { not is_in(blocks[..done], each, y) }
+
+      if y < block.top or block.bottom < y { continue }
+      if block.left > x {
+        gap_end = min(gap_end, block.left)
+      } else {
+        run_end = max(run_end, min(block.right, edge - 1) + 1)
+      }
+    }
+
+    next = if run_end > x { run_end } else { gap_end }
+    proof stretch_adds(blocks, y, x, next, run_end > x)
+    count += run_end - x
+    x = next
+  }
+
+  count
+}
 
 // This asks of every position in the world, in each stage, whether it's in a block.
 pub spec fn need_of(plan: Plan) -> Int { plan.sum(blocks => in_rows(blocks, edge)) }
@@ -10,7 +94,7 @@ pub spec fn need_of(plan: Plan) -> Int { plan.sum(blocks => in_rows(blocks, edge
 spec fn in_rows(blocks: [Area], end: Int) -> Int {
   decreases end + edge
 
-  claim result >= 0
+  claim 0 <= result <= max(end + edge, 0) * 2 * edge
 
   if end <= -edge { 0 } else { in_rows(blocks, end - 1) + in_row(blocks, end - 1, edge) }
 }
@@ -30,54 +114,9 @@ spec fn is_in(blocks: [Area], x: Int, y: Int) -> Bool {
   }
 }
 
-// A plan's need is the size of any list that has each of its chunks once.
-pub proof fn need_counts_each_once(plan: Plan, ids: [ChunkId]) {
-  require is_within_edge(plan), lists_once(ids, plan)
-
-  claim need_of(plan) == ids.size
-
-  stages_count(plan, ids, plan.size)
-}
-
-spec fn lists_once(ids: [ChunkId], plan: Plan) -> Bool {
-  ids.all_distinct(id => id) and every id: ChunkId { ids.has(id) == is_planned(plan, id) }
-}
-
-proof fn stages_count(plan: Plan, ids: [ChunkId], end: Int) {
-  require is_within_edge(plan), lists_once(ids, plan), 0 <= end <= plan.size
-
-  decreases end
-
-  claim need_of(plan[..end]) == ids.count(id => id.stage < end)
-
-  if end == 0 { return }
-  stages_count(plan, ids, end - 1)
-  rows_count(plan, ids, end - 1, edge)
-}
-
-proof fn rows_count(plan: Plan, ids: [ChunkId], stage: Size, end: Int) {
-  require is_within_edge(plan), lists_once(ids, plan), stage < plan.size, -edge <= end <= edge
-
-  decreases end + edge
-
-  claim in_rows(plan[stage], end) == ids.count(id => id.stage == stage and id.position.y < end)
-
-  if end == -edge { return }
-  rows_count(plan, ids, stage, end - 1)
-  row_counts(plan, ids, stage, end - 1, edge)
-}
-
-proof fn row_counts(plan: Plan, ids: [ChunkId], stage: Size, y: Int, end: Int) {
-  require is_within_edge(plan), lists_once(ids, plan), stage < plan.size
-  require -edge <= y < edge, -edge <= end <= edge
-
-  decreases end + edge
-
-  claim in_row(plan[stage], y, end)
-    == ids.count(id => id.stage == stage and id.position.y == y and id.position.x < end)
-
-  if end == -edge { return }
-  row_counts(plan, ids, stage, y, end - 1)
-  last = ChunkId { stage, position: Point { x: end - 1, y } }
-  prove ids.count(id => id == last) == Int(is_in(plan[stage], end - 1, y))
+// Whether each block has all of these rows or none of them.
+spec fn is_band(blocks: [Area], top: Int, bottom: Int) -> Bool {
+  every block in blocks {
+    (block.top <= top and bottom <= block.bottom) or block.bottom < top or bottom < block.top
+  }
 }

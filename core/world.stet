@@ -7,7 +7,7 @@ import ./features { Feature, Placed }
 import ./geometry { Area, ChunkSize, Distance, Point }
 import ./grid { Grid }
 import ./layers { FeatureLayer, Read, TileLayer }
-import ./need { need_counts_each_once, need_of }
+import ./need { ChunkLimit, need_counts_each_once, need_of, needs_more_than }
 import ./plan {
   ChunkId, Input, Plan, blocks_with, chunks_in, has_sources_first, is_exact, is_planned,
   is_within_edge, plan_for,
@@ -17,8 +17,6 @@ import ./settle { Overlap, beats }
 import ./stages { Stages }
 import ./store { Store }
 import ./view { Content, View }
-
-pub type ChunkLimit = Int where it >= 1
 
 pub type World<Tile: Owned, Thing: Owned> {
   pub readonly seed: u64,
@@ -205,6 +203,7 @@ pub fn World.look(edit self, viewer: Viewer, area: Area) -> View<Tile, Thing> fa
   claim if fails { identical(@viewers, old @viewers) }
   claim if fails :unknown_viewer { identical(self, old self) }
   claim if fails :too_large(limit) { limit == @chunk_limit and identical(self, old self) }
+  claim if fails :too_large(_) { Stages.make never called }
   claim every other: Viewer {
     other == viewer or identical(@viewers.get(other), (old @viewers).get(other))
   }
@@ -212,6 +211,9 @@ pub fn World.look(edit self, viewer: Viewer, area: Area) -> View<Tile, Thing> fa
   watch = @viewers.get(viewer) else fail :unknown_viewer
   plan = plan_for(@stages.outlines, watch.inputs, area) else fail :beyond_edge
   if plan != watch.plan {
+    // A plan that the viewer already has was within the limit, so only a new one is counted.
+    if needs_more_than(plan, @chunk_limit) { fail :too_large(@chunk_limit) }
+
     // The new chunks are held first, so that those in both plans aren't released.
     needed = chunks_in(plan)
     prove has_sources_first(@stages.outlines, needed)

@@ -1,27 +1,120 @@
 // The limit on the chunks that one look may need.
 
-import strata { Area, Chunk, Feature, FeatureLayer, Grid, TileLayer, View, World }
-
-const ground = TileLayer { name: "ground" }
-const rivers = FeatureLayer { name: "rivers" }
-
-fn make_ground(chunk: Chunk, _earlier: View<Int, Text>) -> Grid<Int> {
-  Grid.new(chunk.area, _ => 0)
+import random
+import strata {
+  Area, Chunk, ChunkLimit, ChunkSize, Feature, FeatureLayer, Grid, LookError, Point, Problem,
+  TileLayer, View, World,
 }
 
-fn make_nothing(_chunk: Chunk, _earlier: View<Int, Text>) -> List<Feature<Text>> { [] }
+const ground = TileLayer { name: "ground" }
+const towns = FeatureLayer { name: "towns" }
+
+type Earlier = View<Int, Text>
+
+fn make_ground(chunk: Chunk, _earlier: Earlier) -> Grid<Int> {
+  Grid.new(chunk.area, point => Int(chunk.seed_at(point) % 100))
+}
+
+fn give_up(_chunk: Chunk, _earlier: Earlier) -> Grid<Int> { fail Problem.gave_up("no ground") }
+fn make_nothing(_chunk: Chunk, _earlier: Earlier) -> List<Feature<Text>> { [] }
+
+fn with_ground(take world: World<Int, Text>, chunk_size: ChunkSize = 16) -> World<Int, Text> {
+  world.add_tiles(ground, chunk_size, make_ground)
+  world
+}
 
 test "by default, a look may need 100,000 chunks and no more" {
-  var world = World<Int, Text>.new(1)
-  world.add_tiles(ground, 1, make_ground)
+  var world = with_ground(World.new(1), 1)
   viewer = world.add_viewer([ground.within(0)])
-  expect world.look(viewer, Area(0, 0, 11, 9091)) fails _
+  expect world.look(viewer, Area(0, 0, 11, 9091)) fails :too_large(100_000)
   expect world.look(viewer, Area(0, 0, 250, 400)) succeeds
   expect world.chunks_loaded() == 100_000 and world.chunks_made == 100_000
 }
 
 test "a look at one chunk is refused if a long reach makes it need too many" {
-  var world = World<Int, Text>.new(1)
-  world.add_features(rivers, 16, make_nothing, reach: 1024)
-  expect world.look(world.add_viewer([rivers.within(0)]), Area(0, 0, 16, 16)) fails _
+  var world = if each(false, true) {
+    World<Int, Text>.new(1, chunk_limit: 164_865)
+  } else {
+    World<Int, Text>.new(1)
+  }
+
+  world.add_features(towns, 16, make_nothing, reach: 1024)
+  expect world.look(world.add_viewer([towns.within(0)]), Area(0, 0, 16, 16)) fails :too_large(_)
+}
+
+fn make_towns(chunk: Chunk, earlier: Earlier) -> List<Feature<Text>> {
+  var rng = random.new(chunk.seed), total_height = 0
+  anchor = Point { x: chunk.area.left + rng.below(16), y: chunk.area.top + rng.below(16) }
+  area = Area.around(anchor, 5)
+  area.each(point => total_height += earlier.tile(TileLayer { name: "heights" }, point))
+  [Feature { anchor, area, priority: total_height, thing: "Town {rng.below(100)}" }]
+}
+
+// Returns what README.md's example finds or is told, and how many chunks are loaded and made.
+fn readme_example(chunk_limit: ChunkLimit) -> (Text, Int, Int) {
+  heights = TileLayer { name: "heights" }
+  var world = World<Int, Text>.new(42, chunk_limit: chunk_limit)
+  world.add_tiles(heights, 32, make_ground)
+  world.add_features(towns, 16, make_towns, reads: [heights.within(5)], reach: 5)
+  view = world.look(world.add_viewer([towns.within(0)]), Area(0, 0, 24, 24)) catch e {
+    return ("{e}", world.chunks_loaded(), world.chunks_made)
+  }
+
+  found = view.features(towns, view.area).map(town => "{town.thing} at {town.anchor}")
+  (found.join(", "), world.chunks_loaded(), world.chunks_made)
+}
+
+test readme_example {
+  50 => ("Town 17 at (6, 20), Town 55 at (17, 17), Town 78 at (16, 6)", 50, 50)
+  49 => ("the look needs more chunks than the world's chunk_limit of 49", 0, 0)
+}
+
+test "the limit is for each look, and counts chunks that are already in memory" {
+  var world = with_ground(World.new(1, chunk_limit: 4))
+  (ann, bo) = (world.add_viewer([ground.within(0)]), world.add_viewer([ground.within(0)]))
+  _ = world.look(ann, Area(0, 0, 32, 32))
+  _ = world.look(bo, Area(32, 0, 32, 32))
+  expect world.chunks_loaded() == 8
+  expect world.look(ann, Area(0, 0, 48, 32)) fails :too_large(4)
+  expect world.chunks_loaded() == 8 and world.chunks_made == 8
+}
+
+// The viewer reads one chunk of ground, which is also one of the nine that the towns read.
+fn look_at_both(chunk_limit: ChunkLimit, gives_up: Bool) -> Int {
+  var world = World<Int, Text>.new(1, chunk_limit: chunk_limit)
+  if gives_up {
+    world.add_tiles(ground, 16, give_up)
+  } else {
+    world.add_tiles(ground, 16, make_ground)
+  }
+
+  world.add_features(towns, 16, make_nothing, reads: [ground.within(1)], overlap: :allow)
+  _ = world.look(world.add_viewer([ground.within(0), towns.within(0)]), Area(0, 0, 16, 16))
+  world.chunks_loaded()
+}
+
+test "a chunk counts once, and the limit comes before a chunk that fails" {
+  expect look_at_both(10, gives_up: false) == 10
+  expect look_at_both(10, gives_up: true) fails LookError.chunk_failed(_, _, _)
+  expect look_at_both(9, gives_up: each(false, true)) fails LookError.too_large(9)
+}
+
+test "a vast look is refused, but an unknown viewer and the edge come first" {
+  var world = with_ground(World.new(1))
+  viewer = world.add_viewer([ground.within(0)])
+  vast = each(Area(0, 0, 1_000_000, 1_000_000), Area(-(1 << 60), -(1 << 60), 1 << 61, 1 << 61))
+  past_edge = Area((1 << 61) - 10, 0, 1_000_000, 1_000_000)
+  expect world.look(viewer, vast) fails :too_large(100_000)
+  expect world.look(viewer, past_edge) fails :beyond_edge
+  world.remove_viewer(viewer)
+  expect world.look(viewer, each(vast, past_edge)) fails :unknown_viewer
+}
+
+test "the largest limit refuses the whole world, in twenty layers of the smallest chunks" {
+  var world = World<Int, Text>.new(1, chunk_limit: Int.max_value())
+  layers = List.filled_by(20, n => TileLayer { name: "{n}" })
+  for layer in layers { world.add_tiles(layer, 1, give_up) }
+  viewer = world.add_viewer(layers.map(layer => layer.within(0)))
+  everything = Area(-(1 << 61), -(1 << 61), 1 << 62, 1 << 62)
+  expect world.look(viewer, everything) fails :too_large(limit) and limit == Int.max_value()
 }

@@ -1,0 +1,88 @@
+// Why counting by bands and stretches gives a plan's need, and why that's its number of chunks.
+
+part of need
+
+proof fn band_adds(blocks: [Area], top: Int, bottom: Int) {
+  require -edge <= top <= bottom, is_band(blocks, top, bottom)
+
+  decreases bottom - top
+
+  claim in_rows(blocks, bottom + 1)
+    == in_rows(blocks, top) + in_row(blocks, top, edge) * (bottom - top + 1)
+
+  if top == bottom { return }
+  band_adds(blocks, top, bottom - 1)
+  rows_match(blocks, top, bottom, edge)
+}
+
+proof fn rows_match(blocks: [Area], top: Int, bottom: Int, end: Int) {
+  require top <= bottom, is_band(blocks, top, bottom)
+
+  decreases end + edge
+
+  claim in_row(blocks, top, end) == in_row(blocks, bottom, end)
+
+  if end > -edge { rows_match(blocks, top, bottom, end - 1) }
+}
+
+proof fn stretch_adds(blocks: [Area], y: Int, from: Int, to: Int, is_covered: Bool) {
+  require -edge <= from <= to, every x in from..to { is_in(blocks, x, y) == is_covered }
+
+  decreases to - from
+
+  claim in_row(blocks, y, to) == in_row(blocks, y, from) + if is_covered { to - from } else { 0 }
+
+  if to > from { stretch_adds(blocks, y, from, to - 1, is_covered) }
+}
+
+// A plan's need is the size of any list that has each of its chunks once.
+pub proof fn need_counts_each_once(plan: Plan, ids: [ChunkId]) {
+  require is_within_edge(plan), lists_once(ids, plan)
+
+  claim need_of(plan) == ids.size
+
+  stages_count(plan, ids, plan.size)
+}
+
+spec fn lists_once(ids: [ChunkId], plan: Plan) -> Bool {
+  ids.all_distinct(id => id) and every id: ChunkId { ids.has(id) == is_planned(plan, id) }
+}
+
+proof fn stages_count(plan: Plan, ids: [ChunkId], end: Int) {
+  require is_within_edge(plan), lists_once(ids, plan), 0 <= end <= plan.size
+
+  decreases end
+
+  claim need_of(plan[..end]) == ids.count(id => id.stage < end)
+
+  if end == 0 { return }
+  stages_count(plan, ids, end - 1)
+  rows_count(plan, ids, end - 1, edge)
+}
+
+proof fn rows_count(plan: Plan, ids: [ChunkId], stage: Int, end: Int) {
+  require is_within_edge(plan), lists_once(ids, plan), 0 <= stage < plan.size, -edge <= end <= edge
+
+  decreases end + edge
+
+  claim in_rows(plan[stage], end) == ids.count(id => id.stage == stage and id.position.y < end)
+
+  if end == -edge { return }
+  rows_count(plan, ids, stage, end - 1)
+  row_counts(plan, ids, stage, end - 1, edge)
+}
+
+proof fn row_counts(plan: Plan, ids: [ChunkId], stage: Int, y: Int, end: Int) {
+  require is_within_edge(plan), lists_once(ids, plan), 0 <= stage < plan.size
+  require -edge <= y < edge, -edge <= end <= edge
+
+  decreases end + edge
+
+  claim in_row(plan[stage], y, end)
+    == ids.count(id => id.stage == stage and id.position.y == y and id.position.x < end)
+
+  if end == -edge { return }
+  row_counts(plan, ids, stage, y, end - 1)
+  last = ChunkId { stage, position: Point { x: end - 1, y } }
+  prove ids.count(id => id == last) == Int(is_in(plan[stage], end - 1, y))
+}
