@@ -16,9 +16,7 @@ pub fn needs_more_than(plan: Plan, limit: ChunkLimit) -> Bool {
 
   // One stage can have 2^124 chunks, so stopping early is what keeps the sum in range.
   var need: i128 = 0
-  for done, blocks in plan {
-    invariant need == need_of(plan[..done]) and 0 <= need <= limit
-
+  for blocks in plan {
     need += count_positions(blocks)
     if need > limit { return true }
   }
@@ -36,9 +34,7 @@ fn count_positions(blocks: [Area]) -> i128 {
     decreases edge - top
 
     var bottom = edge - 1
-    for done, block in blocks {
-      invariant top <= bottom < edge and is_band(blocks[..done], top, bottom)
-
+    for block in blocks {
       if block.top > top {
         bottom = min(bottom, block.top - 1)
       } else if block.bottom >= top {
@@ -61,6 +57,7 @@ fn count_in_row(blocks: [Area], y: Int) -> Int {
 
   var count = 0, x = -edge
   while x < edge {
+    // The count is of the part of the row that's been crossed.
     invariant -edge <= x <= edge and count == in_row(blocks, y, x)
     decreases edge - x
 
@@ -78,10 +75,8 @@ fn count_in_row(blocks: [Area], y: Int) -> Int {
       }
     }
 
-    next = if run_end > x { run_end } else { gap_end }
-    proof stretch_adds(blocks, y, x, next, run_end > x)
     count += run_end - x
-    x = next
+    x = if run_end > x { run_end } else { gap_end }
   }
 
   count

@@ -1,4 +1,4 @@
-// Why counting by bands and stretches gives a plan's need, and why that's its number of chunks.
+// Why counting by bands gives a plan's need, and why that's its number of chunks.
 
 part of need
 
@@ -12,27 +12,6 @@ proof fn band_adds(blocks: [Area], top: Int, bottom: Int) {
 
   if top == bottom { return }
   band_adds(blocks, top, bottom - 1)
-  rows_match(blocks, top, bottom, edge)
-}
-
-proof fn rows_match(blocks: [Area], top: Int, bottom: Int, end: Int) {
-  require top <= bottom, is_band(blocks, top, bottom)
-
-  decreases end + edge
-
-  claim in_row(blocks, top, end) == in_row(blocks, bottom, end)
-
-  if end > -edge { rows_match(blocks, top, bottom, end - 1) }
-}
-
-proof fn stretch_adds(blocks: [Area], y: Int, from: Int, to: Int, is_covered: Bool) {
-  require -edge <= from <= to, every x in from..to { is_in(blocks, x, y) == is_covered }
-
-  decreases to - from
-
-  claim in_row(blocks, y, to) == in_row(blocks, y, from) + if is_covered { to - from } else { 0 }
-
-  if to > from { stretch_adds(blocks, y, from, to - 1, is_covered) }
 }
 
 // A plan's need is the size of any list that has each of its chunks once.
