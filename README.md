@@ -110,8 +110,9 @@ Proved, for any stack of layers and after any series of calls:
 - **A look is refused as too large exactly when it needs more chunks than the limit,** unless its viewer
   is unknown or it's beyond the edge. What was visited, and what other viewers hold, make no
   difference. The need is the number of chunks that would be loaded if its viewer were the only one.
-  A refusal runs no generator and leaves the world just as it was. Counting a look's chunks always
-  ends, never overflows and allocates nothing.
+  A refusal runs no generator and leaves the world just as it was. Counting the chunks in a look's
+  plan always ends, never overflows and allocates nothing. That making the plan doesn't overflow is
+  only tested.
 
 Where the proofs stop:
 - They're about calls that return or fail. Apart from that counting, they don't rule out a panic, such
@@ -127,6 +128,7 @@ Only tested:
 - A look that fails reports the same chunk whatever was loaded before, and says what went wrong.
 - A look is only refused as `:beyond_edge` at the edge, and nothing overflows there or at the largest
   sizes. A layer or a viewer is only refused for a bad name or a bad read.
+- A copy of a world accepts the viewers that it had, and an importer can key a Map by viewers.
 - A new layer that's put in ahead of others doesn't change them.
 - Settling and searching stay quick with 160,000 features in a chunk, even if they're long, piled up
   or mixed with vast ones.

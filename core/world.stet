@@ -165,6 +165,7 @@ pub fn World.remove_viewer(edit self, viewer: Viewer) fails LookError {
 
 // Moves a viewer to an area, and returns the view from there. It makes the chunks that are missing,
 // and releases those that no viewer needs any longer. If it fails, the viewer stays where it was.
+// A look that needs more chunks than the limit is refused before any is made.
 pub fn World.look(edit self, viewer: Viewer, area: Area) -> View<Tile, Thing> fails LookError {
   // The viewer now needs just the chunks that it reads, and all that those are made from.
   claim if succeeds {
