@@ -9,11 +9,16 @@ None.
 3. All chunks agree on which of two overlapping features survives, and they never both do.
 4. Reading beyond a declared distance is always an error, even if that ground happens to be loaded.
 5. A chunk's seed depends only on the world's seed, its layer's name and its position.
-6. The chunks in memory are exactly those that some viewer still needs.
+6. The chunks in memory are exactly those that some viewer holds. A viewer takes hold of chunks only by
+   looking or preparing, and lets go of one as soon as its look, its margin and its prepared area all
+   have no use for it.
 7. A viewer from a world with another seed or name never changes this world.
 8. No look succeeds that needs more chunks than the limit, and none within it is refused as too large.
 9. Whether a look is refused as too large never depends on what was visited, or on what other viewers
-   hold.
+   hold. A look's need is what a lone viewer would load, with no margin and nothing prepared.
+10. Preparing never makes more chunks than its budget. Once it says that none is missing, and while
+    that area stays prepared, the viewer's looks within it succeed and make no chunk.
+11. Preparing and margins never change what any look shows, or whether it fails.
 
 ## Other rules
 - Worlds have two dimensions, with whole-number coordinates and square chunks.
@@ -24,10 +29,16 @@ None.
 - A new release of the package never changes a chunk's seeds, a feature's seed or the winner of a tie.
 - A layer can read only layers that were added before it, each once, and no two layers share a name.
 - Adding a layer, even while viewers are looking, never changes the others. Renaming one changes its seeds.
-- A viewer needs the chunks that it can read, and all that those were made from. The rest are released
-  at once, so a viewer that steps back and forth over a seam has chunks made again.
+- A look needs the chunks that its viewer can read, and all that those were made from. With no margin
+  and nothing prepared the rest are released at once, so stepping back and forth over a seam has chunks
+  made again.
+- A margin that passes the world's edge keeps what a look there would need if the world went on.
+- Preparing makes chunks in the order that a look would, so earlier layers come first.
+- A missing chunk of a prepared area that another viewer then loads isn't held until the next call to
+  prepare. One that the viewer's own look loads stays held for as long as the area is prepared.
 - A view stays readable, and keeps its own chunks in memory, after the world has released them.
-- A look that fails releases what it made. It reports the same chunk whatever was loaded before.
+- A call that fails releases what it made, though those chunks still count as made. It reports the same
+  chunk whatever was loaded before.
 - Areas include all four bounds. Features that lie side by side, with no tile in common, don't overlap.
 - A feature's anchor needn't be inside its area. Reach and distances are measured from the chunk's sides.
 - A layer that settles overlaps counts its proposals and its survivors as separate chunks.
