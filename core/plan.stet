@@ -70,9 +70,9 @@ pub fn plan_for(stages: [Outline], inputs: [Input], area: Area) -> Plan? {
   plan
 }
 
-// Lists a chunk once for each block that has it, with a chunk's inputs ahead of it.
+// Lists each chunk once, with a chunk's inputs ahead of it.
 pub fn chunks_in(plan: Plan) -> List<ChunkId> {
-  claim every id: ChunkId { result.count_of(id) == blocks_with(plan, id) }
+  claim every id: ChunkId { result.count_of(id) == Int(is_planned(plan, id)) }
   claim is_by_stage(result)
 
   var ids = List<ChunkId>()
@@ -81,22 +81,18 @@ pub fn chunks_in(plan: Plan) -> List<ChunkId> {
     for done, block in blocks {
       invariant every id: ChunkId {
         ids.count_of(id)
-          == before.count_of(id)
-            + if id.stage == stage {
-              blocks[..done].count(each => each.has(id.position))
-            } else {
-              0
-            }
+          == before.count_of(id) + Int(id.stage == stage and is_in_any(blocks[..done], id.position))
       }
 
-      add_chunks(edit ids, stage, block)
+      add_chunks(edit ids, stage, block, blocks[..done])
     }
   }
 
   ids
 }
 
-fn add_chunks(edit ids: List<ChunkId>, stage: Size, block: Area) {
+// Adds the chunks of a block that aren't in the blocks before it.
+fn add_chunks(edit ids: List<ChunkId>, stage: Size, block: Area, listed: [Area]) {
   spec was_in_order = is_by_stage(old ids) and every id in old ids { id.stage <= stage }
 
   claim if was_in_order {
@@ -105,7 +101,8 @@ fn add_chunks(edit ids: List<ChunkId>, stage: Size, block: Area) {
 
   claim every id: ChunkId {
     ids.count_of(id)
-      == (old ids).count_of(id) + if id.stage == stage and block.has(id.position) { 1 } else { 0 }
+      == (old ids).count_of(id)
+        + Int(id.stage == stage and block.has(id.position) and not is_in_any(listed, id.position))
   }
 
   for y in block.top..block.bottom + 1 {
@@ -116,14 +113,20 @@ fn add_chunks(edit ids: List<ChunkId>, stage: Size, block: Area) {
 
       invariant every id: ChunkId {
         ids.count_of(id)
-          == (old ids).count_of(id)
-            + if id.stage == stage and is_before(id.position, block, x, y) { 1 } else { 0 }
+          == (old ids).count_of(id) + Int(
+            id.stage == stage
+              and is_before(id.position, block, x, y)
+              and not is_in_any(listed, id.position)
+          )
       }
 
-      ids.push(ChunkId { stage, position: Point { x, y } })
+      position = Point { x, y }
+      if not is_in_any(listed, position) { ids.push(ChunkId { stage, position }) }
     }
   }
 }
+
+fn is_in_any(blocks: [Area], position: Point) -> Bool { blocks.any(block => block.has(position)) }
 
 // Returns the positions of a stage's chunks that are needed to read it around an area.
 pub fn Outline.chunks_read(self, area: Area, distance: Distance) -> Area {
@@ -184,12 +187,6 @@ pub spec fn is_within_edge(plan: Plan) -> Bool {
   every id: ChunkId {
     if is_planned(plan, id) { whole_world.has(id.position) }
   }
-}
-
-pub spec fn blocks_with(plan: Plan, id: ChunkId) -> Int {
-  claim result >= 0 and (result > 0) == is_planned(plan, id)
-
-  if id.stage < plan.size { plan[id.stage].count(block => block.has(id.position)) } else { 0 }
 }
 
 pub spec fn is_by_stage(ids: [ChunkId]) -> Bool {

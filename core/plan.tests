@@ -35,3 +35,8 @@ test "a plan stops at the edge of the world, however large the numbers are" {
   huge = [stage(1 << 60, [], reach: 1 << 60), stage(1 << 60, [(0, 1 << 60)])]
   expect plan_of_last(huge, Area(each(edge - 1, -edge, Int.max_value()), 0, 1, 1)) is none
 }
+
+test "where two blocks cross, their chunk is listed once, with the first of them" {
+  ids = chunks_in([[Area(-1, 0, 3, 1), Area(0, -1, 1, 3)]])
+  expect ids.map(id => (id.position.x, id.position.y)) == [(-1, 0), (0, 0), (1, 0), (0, -1), (0, 1)]
+}

@@ -9,8 +9,8 @@ import ./grid { Grid }
 import ./layers { FeatureLayer, Read, TileLayer }
 import ./need { ChunkLimit, need_counts_each_once, need_of, needs_more_than }
 import ./plan {
-  ChunkId, Input, Plan, blocks_with, chunks_in, has_sources_first, is_exact, is_planned,
-  is_within_edge, plan_for,
+  ChunkId, Input, Plan, chunks_in, has_sources_first, is_exact, is_planned, is_within_edge,
+  plan_for,
 }
 import ./problem { LookError, Problem, SetupError }
 import ./settle { Overlap, beats }
@@ -277,11 +277,10 @@ fn hold_all<Tile: Owned, Thing: Owned>(
 // This is true of a new world, and every method keeps it true.
 spec fn World.is_sound(self) -> Bool { @stages.are_sound(@store) }
 
-// A chunk has a hold for each block of each viewer's plan that has it.
+// A chunk has a hold for each viewer whose plan has it.
 spec fn holds_by(viewers: Map<Viewer, Watch>, id: ChunkId) -> Int {
   claim result >= 0
   claim (result > 0) == any _, watch in viewers { is_planned(watch.plan, id) }
-  claim every _, watch in viewers { blocks_with(watch.plan, id) <= result }
 
-  viewers.values().sum(watch => blocks_with(watch.plan, id))
+  viewers.values().sum(watch => Int(is_planned(watch.plan, id)))
 }
