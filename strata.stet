@@ -23,6 +23,7 @@ import ./core/world
 // The world, and looking at it.
 pub type World<Tile: Owned, Thing: Owned> = world.World<Tile, Thing>
 pub type ChunkLimit = need.ChunkLimit
+pub type Budget = world.Budget
 pub type Viewer = world.Viewer
 pub type View<Tile: Owned, Thing: Owned> = view.View<Tile, Thing>
 

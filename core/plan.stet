@@ -126,6 +126,12 @@ fn add_chunks(edit ids: List<ChunkId>, stage: Size, block: Area, listed: [Area])
   }
 }
 
+pub fn has_chunk(plan: Plan, id: ChunkId) -> Bool {
+  claim result == is_planned(plan, id)
+
+  id.stage < plan.size and is_in_any(plan[id.stage], id.position)
+}
+
 fn is_in_any(blocks: [Area], position: Point) -> Bool { blocks.any(block => block.has(position)) }
 
 // Returns the positions of a stage's chunks that are needed to read it around an area.

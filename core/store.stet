@@ -30,6 +30,16 @@ pub fn Store.hold(edit self, id: ChunkId) -> Bool {
   true
 }
 
+// Adds a hold to each of these chunks that's in memory. Returns those, and then the others.
+pub fn Store.hold_loaded(edit self, ids: [ChunkId]) -> (List<ChunkId>, List<ChunkId>) {
+  var held = List<ChunkId>(), missing = List<ChunkId>()
+  for id in ids {
+    if @hold(id) { held.push(id) } else { missing.push(id) }
+  }
+
+  (held, missing)
+}
+
 // Adds a chunk that isn't in memory, with one hold.
 pub fn Store.add(edit self, id: ChunkId, take content: T) {
   claim @get(id) is some(added) and identical(added.value, content)
@@ -55,6 +65,20 @@ pub fn Store.let_go(edit self, ids: [ChunkId]) {
     edit loaded = @chunks[id]
     if loaded.holds == 1 { @chunks.swap_remove(id) } else { loaded.holds -= 1 }
   }
+}
+
+// Returns the chunks that have a use, and takes a hold off each of the others.
+pub fn Store.let_go_unless(
+  edit self,
+  ids: [ChunkId],
+  has_use: fn(ChunkId) -> Bool,
+) -> List<ChunkId> {
+  var kept = List<ChunkId>()
+  for id in ids {
+    if has_use(id) { kept.push(id) } else { @let_go([id]) }
+  }
+
+  kept
 }
 
 pub spec fn Store.ids(self) -> [ChunkId] {

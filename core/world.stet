@@ -17,6 +17,7 @@ import ./settle { Overlap, beats }
 import ./stages { Stages }
 import ./store { Store }
 import ./view { Content, View }
+import ./watch { Watch }
 
 pub type World<Tile: Owned, Thing: Owned> {
   pub readonly seed: u64,
@@ -37,7 +38,7 @@ pub type World<Tile: Owned, Thing: Owned> {
     if (old self).is_sound() { @is_sound() }
   }
 
-  // A chunk is held just by the viewers that need it.
+  // A chunk's holds are just those of the viewers.
   claim every id: ChunkId { @store.holds(id) == holds_by(@viewers, id) }
   claim every viewer, _ in @viewers { viewer.number < @viewers_added }
   claim every viewer, _ in @viewers { viewer.world_seed == @seed and viewer.world_name == @name }
@@ -58,8 +59,8 @@ pub type World<Tile: Owned, Thing: Owned> {
     @seed == old @seed and @name == old @name and @chunk_limit == old @chunk_limit
   }
 
-  // Only looking and leaving change what a viewer needs.
-  claim every pub method except [look, remove_viewer] {
+  // Only looking, preparing and leaving change what a viewer holds.
+  claim every pub method except [look, prepare, cancel_preparing, remove_viewer] {
     every viewer, watch in old @viewers { identical(@viewers.get(viewer), watch) }
   }
 
@@ -69,8 +70,8 @@ pub type Viewer { world_seed: u64, world_name: Text, number: Int }
 
 pub Viewer is Equal
 
-// What a viewer reads, and the chunks that it needs where it last looked.
-type Watch { reads: ProofOnly<List<Read>>, inputs: List<Input>, plan: Plan = [] }
+// How many chunks one call may make.
+pub type Budget = Int where it >= 0
 
 // The name tells this world's viewers from those of other worlds with its seed. It changes nothing
 // that's generated.
@@ -151,7 +152,7 @@ pub fn World.add_viewer(edit self, reads: [Read]) -> Viewer fails SetupError {
   viewer
 }
 
-// Removes a viewer, and releases the chunks that only it needed.
+// Removes a viewer, and releases the chunks that only it held.
 pub fn World.remove_viewer(edit self, viewer: Viewer) fails LookError {
   claim succeeds == (old @viewers).has(viewer) and not @viewers.has(viewer)
   claim if fails { fails :unknown_viewer and identical(self, old self) }
@@ -161,10 +162,11 @@ pub fn World.remove_viewer(edit self, viewer: Viewer) fails LookError {
 
   watch = @viewers.swap_remove(viewer) else fail :unknown_viewer
   @store.let_go(chunks_in(watch.plan))
+  @store.let_go(watch.kept)
 }
 
 // Moves a viewer to an area, and returns the view from there. It makes the chunks that are missing,
-// and releases those that no viewer needs any longer. If it fails, the viewer stays where it was.
+// and releases those that no viewer holds any longer. If it fails, the viewer stays where it was.
 // A look that needs more chunks than the limit is refused before any is made.
 pub fn World.look(edit self, viewer: Viewer, area: Area) -> View<Tile, Thing> fails LookError {
   // The viewer now needs just the chunks that it reads, and all that those are made from.
@@ -209,7 +211,7 @@ pub fn World.look(edit self, viewer: Viewer, area: Area) -> View<Tile, Thing> fa
     other == viewer or identical(@viewers.get(other), (old @viewers).get(other))
   }
 
-  watch = @viewers.get(viewer) else fail :unknown_viewer
+  edit watch = @viewers.get(viewer) else fail :unknown_viewer
   plan = plan_for(@stages.outlines, watch.inputs, area) else fail :beyond_edge
   if plan != watch.plan {
     // A plan that the viewer already has was within the limit, so only a new one is counted.
@@ -218,14 +220,13 @@ pub fn World.look(edit self, viewer: Viewer, area: Area) -> View<Tile, Thing> fa
     // The new chunks are held first, so that those in both plans aren't released.
     needed = chunks_in(plan)
     prove has_sources_first(@stages.outlines, needed)
-    hold_all(@stages, needed, edit @store, edit @chunks_made)
-    @store.let_go(chunks_in(watch.plan))
-    @viewers[viewer].plan = plan
+    _ = hold_in_order(@stages, needed, needed.size, edit @store, edit @chunks_made)
+    watch.move_to(plan, edit @store)
   }
 
   prove if (old self).is_sound() { @stages.are_sound(@store) }
   prove every id: ChunkId {
-    if is_planned(@viewers[viewer].plan, id) { @store.get(id) is not none }
+    if is_planned(watch.plan, id) { @store.get(id) is not none }
   }
 
   view = @stages.view(watch.inputs, area, @store)
@@ -233,18 +234,48 @@ pub fn World.look(edit self, viewer: Viewer, area: Area) -> View<Tile, Thing> fa
   view
 }
 
+// Holds the chunks in memory that a look at an area would need, and makes as many of the rest as
+// the budget allows. Returns how many are still missing. This replaces the area that the viewer had
+// prepared, but doesn't move it. If it fails, the viewer is as it was.
+pub fn World.prepare(edit self, viewer: Viewer, area: Area, budget: Budget) -> Int fails LookError {
+  edit watch = @viewers.get(viewer) else fail :unknown_viewer
+  plan = plan_for(@stages.outlines, watch.inputs, area) else fail :beyond_edge
+  is_new = plan != watch.prepared
+  if is_new and needs_more_than(plan, @chunk_limit) { fail :too_large(@chunk_limit) }
+
+  // Asking again only visits the chunks that were missing, so an area that's ready costs little.
+  wanted = if is_new { chunks_in(plan) } else { copy watch.missing }
+  reached = hold_in_order(@stages, wanted, budget, edit @store, edit @chunks_made)
+  (held, missing) = @store.hold_loaded(wanted[reached..])
+
+  // The earlier area goes last, so that the chunks in both aren't released.
+  if is_new { watch.prepare_for(plan, edit @store) }
+  watch.kept.extend(wanted[..reached])
+  watch.kept.append(held)
+  watch.missing = missing
+  watch.missing.size
+}
+
+// Forgets a viewer's prepared area, if it has one, and releases the chunks that only that held.
+pub fn World.cancel_preparing(edit self, viewer: Viewer) fails LookError {
+  edit watch = @viewers.get(viewer) else fail :unknown_viewer
+  watch.prepare_for([], edit @store)
+}
+
 // Returns how many chunks are in memory. A layer that settles overlaps has one chunk for the
 // proposals and another for the survivors.
 pub fn World.chunks_loaded(self) -> Int { @store.size() }
 
-// Holds each chunk, and makes those that are missing. If one fails, it lets go of them again. The
-// order is fixed by the plan, so the same chunk is the first to fail whatever was loaded before.
-fn hold_all<Tile: Owned, Thing: Owned>(
+// Holds each chunk, and makes those that are missing, until it comes to one that the budget doesn't
+// cover. Returns how many it held. If one fails, it lets go of them again. The order is fixed by
+// the plan, so the same chunk is the first to fail whatever was loaded before.
+fn hold_in_order<Tile: Owned, Thing: Owned>(
   stages: Stages<Tile, Thing>,
   needed: [ChunkId],
+  budget: Budget,
   edit store: Store<Content<Tile, Thing>>,
   edit chunks_made: Int,
-) fails LookError {
+) -> Size fails LookError {
   spec is_ready = stages.are_sound(old store) and has_sources_first(stages.outlines, needed)
 
   claim if is_ready { stages.are_sound(store) }
@@ -254,9 +285,11 @@ fn hold_all<Tile: Owned, Thing: Owned>(
   }
 
   claim every id: ChunkId {
-    store.holds(id) == (old store).holds(id) + if succeeds { needed.count_of(id) } else { 0 }
+    store.holds(id)
+      == (old store).holds(id) + if succeeds { needed[..result].count_of(id) } else { 0 }
   }
 
+  var made = 0
   for at, id in needed {
     invariant if is_ready { stages.are_sound(store) }
     invariant every each: ChunkId {
@@ -264,6 +297,7 @@ fn hold_all<Tile: Owned, Thing: Owned>(
     }
 
     if store.hold(id) { continue }
+    if made == budget { return at }
     content = stages.make(id, store) catch problem {
       store.let_go(needed[..at])
       fail LookError.chunk_failed(stages.all[id.stage].layer, id.position, problem)
@@ -271,16 +305,19 @@ fn hold_all<Tile: Owned, Thing: Owned>(
 
     store.add(id, content)
     chunks_made += 1
+    made += 1
   }
+
+  needed.size
 }
 
 // This is true of a new world, and every method keeps it true.
 spec fn World.is_sound(self) -> Bool { @stages.are_sound(@store) }
 
-// A chunk has a hold for each viewer whose plan has it.
+// How many holds the viewers have on a chunk.
 spec fn holds_by(viewers: Map<Viewer, Watch>, id: ChunkId) -> Int {
   claim result >= 0
-  claim (result > 0) == any _, watch in viewers { is_planned(watch.plan, id) }
+  claim (result > 0) == any _, watch in viewers { watch.holds(id) }
 
-  viewers.values().sum(watch => Int(is_planned(watch.plan, id)))
+  viewers.values().sum(watch => watch.holds_on(id))
 }

@@ -3,21 +3,22 @@
 
 part of world
 
-// The chunks in memory are exactly those in some viewer's plan.
-pub proof fn keeps_just_what_is_needed<Tile: Owned, Thing: Owned>(
+// The chunks in memory are exactly those that some viewer holds.
+pub proof fn keeps_just_what_is_held<Tile: Owned, Thing: Owned>(
   world: World<Tile, Thing>,
   id: ChunkId,
 ) {
-  claim (world.store.get(id) is not none)
-    == any _, watch in world.viewers { is_planned(watch.plan, id) }
+  claim (world.store.get(id) is not none) == any _, watch in world.viewers { watch.holds(id) }
 }
 
-// What the limit counts is just what would be in memory if the viewer were the only one.
+// What the limit counts is just what would be in memory if the viewer were the only one, and had
+// nothing prepared.
 pub proof fn a_lone_viewer_loads_its_need<Tile: Owned, Thing: Owned>(
   world: World<Tile, Thing>,
   viewer: Viewer,
 ) {
   require every other: Viewer { world.viewers.has(other) == (other == viewer) }
+  require world.viewers[viewer].prepared.is_empty()
 
   claim world.chunks_loaded() == need_of(world.viewers[viewer].plan)
   claim world.chunks_loaded() <= world.chunk_limit

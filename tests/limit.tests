@@ -50,12 +50,17 @@ fn make_towns(chunk: Chunk, earlier: Earlier) -> List<Feature<Text>> {
   [Feature { anchor, area, priority: total_height, thing: "Town {rng.below(100)}" }]
 }
 
-// Returns what README.md's example finds or is told, and how many chunks are loaded and made.
-fn readme_example(chunk_limit: ChunkLimit) -> (Text, Int, Int) {
+pub fn readme_world(chunk_limit: ChunkLimit) -> World<Int, Text> {
   heights = TileLayer { name: "heights" }
   var world = World<Int, Text>.new(42, chunk_limit: chunk_limit)
   world.add_tiles(heights, 32, make_ground)
   world.add_features(towns, 16, make_towns, reads: [heights.within(5)], reach: 5)
+  world
+}
+
+// Returns what README.md's example finds or is told, and how many chunks are loaded and made.
+fn readme_example(chunk_limit: ChunkLimit) -> (Text, Int, Int) {
+  var world = readme_world(chunk_limit)
   view = world.look(world.add_viewer([towns.within(0)]), Area(0, 0, 24, 24)) catch e {
     return ("{e}", world.chunks_loaded(), world.chunks_made)
   }
