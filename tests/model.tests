@@ -1,10 +1,11 @@
-// Compares the package with a plain model, while several viewers come, move and go.
+// Compares the package with a plain model, while several viewers come, move, prepare and go.
 
 import fnv
 import splitmix
 import strata {
   Area, Chunk, Feature, FeatureId, FeatureLayer, LookError, Placed, Point, View, Viewer, World,
 }
+import /core/world { is_loaded }
 import ./recipes {
   Distances, Recipe, add_last, is_unlucky, sound, clash, digest_of, feature_layer, features_from,
   fingerprint, hash_at, read_all, reads_of, world_of,
@@ -167,15 +168,37 @@ fn Model.first_faults(edit self, needs: Set<Need>) -> List<Need> {
   faults.filter(fault => faults.all(other => fault.layer() <= other.layer()))
 }
 
+// The chunks that a viewer holds, and those that it has a use for.
+type Holder { held: Set<Need> = Set(), looked: Set<Need> = Set(), prepared: Set<Need> = Set() }
+
+fn Holder.let_go(edit self) {
+  @held = @held.filter(need => @looked.has(need) or @prepared.has(need))
+}
+
 type Who = ann | bo | cy
 type Coordinate = Int where -20 <= it <= 20
 type Extent = Int where 1 <= it <= 9
 data Place { x: Coordinate, y: Coordinate, width: Extent, height: Extent }
-type Step = look(Who, Place) | leave(Who) | add_layer
-type Steps = List<Step> where it.size <= 12
+type Budget = Int where 0 <= it <= 60
+
+// A viewer's goal is the area that it last asked to prepare. It can ask again, or look inside it.
+type Step =
+  | look(Who, Place)
+  | prepare(Who, Place, Budget)
+  | prepare_again(Who, Budget)
+  | look_at_goal(Who, Extent)
+  | cancel(Who)
+  | leave(Who)
+  | add_layer
+
+type Steps = List<Step> where it.size <= 24
 type LayerCount = Int where 1 <= it <= 3
 
-fn Place.area(self) -> Area { Area(@x, @y, @width, @height) }
+const center = Point { x: 0, y: 0 }
+
+fn Place.area(self, origin: Point = center) -> Area {
+  Area(origin.x + @x, origin.y + @y, @width, @height)
+}
 
 // Each viewer reads its own choice of layers, and the first reads them all.
 fn distances_of(who: Who) -> Distances {
@@ -192,22 +215,38 @@ type Tour {
   layers: Int,
   world: World<u64, u64>,
   viewers: Map<Who, (Viewer, Int)> = Map(),
+  goals: Map<Who, Place> = Map(),
 }
 
-type Outcome = saw(List<u64>) | refused(LookError)
+type Outcome = saw(List<u64>) | lacks(Int) | refused(LookError)
 
 fn Tour.new(recipes: [Recipe], layers: Int, seed: u64, limit: Int = 100_000) -> Tour {
   Tour { recipes: copy recipes, layers, world: world_of(recipes[..layers], seed, limit) }
 }
 
-fn Tour.look(edit self, who: Who, area: Area) -> Outcome {
+// Returns a viewer and how many layers it knows of, and adds it if it's new.
+fn Tour.viewer(edit self, who: Who) -> (Viewer, Int) {
   if not @viewers.has(who) {
     @viewers[who] = (@world.add_viewer(reads_of(@recipes[..@layers], distances_of(who))), @layers)
   }
 
-  (viewer, layers) = @viewers[who]
+  @viewers[who]
+}
+
+fn Tour.look(edit self, who: Who, area: Area) -> Outcome {
+  (viewer, layers) = @viewer(who)
   view = @world.look(viewer, area) catch e { return :refused(e) }
   :saw(read_all(view, reads_of(@recipes[..layers], distances_of(who))))
+}
+
+fn Tour.prepare(edit self, who: Who, area: Area, budget: Int) -> Outcome {
+  (viewer, _) = @viewer(who)
+  :lacks(@world.prepare(viewer, area, budget) catch e { return :refused(e) })
+}
+
+fn Tour.cancel(edit self, who: Who) {
+  (viewer, _) = @viewer(who)
+  @world.cancel_preparing(viewer)
 }
 
 fn Tour.leave(edit self, who: Who) {
@@ -220,59 +259,145 @@ fn Tour.add_layer(edit self) {
   add_last(edit @world, @recipes[..@layers])
 }
 
+// What a step comes to, once its viewer's goal is known.
+type Call = look(Who, Area) | prepare(Who, Area, Int) | cancel(Who) | leave(Who) | add_layer
+
+fn Tour.call_for(edit self, step: Step, origin: Point = center) -> Call {
+  if step is :prepare(who, place, _) { @goals[who] = place }
+  match step {
+    :look(who, place) => :look(who, place.area(origin))
+    :prepare(who, _, budget) | :prepare_again(who, budget) =>
+      :prepare(who, @goal(who).area(origin), budget)
+    :look_at_goal(who, width) => {
+      goal = @goal(who)
+      :look(who, Place { ..goal, width: min(width, goal.width) }.area(origin))
+    }
+    :cancel(who) => :cancel(who)
+    :leave(who) => :leave(who)
+    :add_layer => :add_layer
+  }
+}
+
+fn Tour.goal(self, who: Who) -> Place {
+  @goals.get(who) else Place { x: 0, y: 0, width: 9, height: 9 }
+}
+
+// A layer that settles overlaps has two stages.
+fn Tour.has_loaded(self, need: Need) -> Bool {
+  first = @recipes[..need.layer()].sum(recipe => 1 + Int(recipe.is_settled()))
+  match need {
+    :generated(_, chunk) => is_loaded(@world, first, chunk)
+    :settled(_, chunk) => is_loaded(@world, first + 1, chunk)
+  }
+}
+
+// A tour and the model, which take the same steps.
+type Comparison { tour: Tour, model: Model, holders: Map<Who, Holder> = Map(), made: Int = 0 }
+
+fn Comparison.loaded(self) -> Set<Need> {
+  var loaded = Set<Need>()
+  for _, holder in @holders { loaded.add_all(holder.held) }
+  loaded
+}
+
+fn Comparison.needs(edit self, who: Who, area: Area) -> Set<Need> {
+  var needs = Set<Need>()
+  (_, layers) = @tour.viewer(who)
+  @model.add_needs(edit needs, layers, distances_of(who), area)
+  needs
+}
+
+fn Comparison.look(edit self, who: Who, area: Area) {
+  needs = @needs(who, area)
+  missing = needs.difference(@loaded())
+  faults = @model.first_faults(needs)
+  outcome = @tour.look(who, area)
+  if needs.size > @tour.world.chunk_limit {
+    expect outcome == :refused(:too_large(@tour.world.chunk_limit))
+  } else if not faults.is_empty() {
+    @expect_fault(outcome, faults, missing)
+  } else {
+    expect outcome == :saw(@model.seen(@tour.viewers[who].1, distances_of(who), area))
+    @made += missing.size
+    edit holder = @holders.get_or_insert(who, Holder {})
+    holder.held.add_all(needs)
+    holder.looked = needs
+  }
+}
+
+// The rules leave open which of a layer's chunks come first, so the model asks which were made.
+fn Comparison.prepare(edit self, who: Who, area: Area, budget: Int) {
+  needs = @needs(who, area)
+  missing = needs.difference(@loaded())
+  var looker = copy @tour
+  outcome = @tour.prepare(who, area, budget)
+  if needs.size > @tour.world.chunk_limit {
+    expect outcome == :refused(:too_large(@tour.world.chunk_limit))
+  } else if outcome is :refused(_) {
+    expect outcome == looker.look(who, area)
+    expect @tour.world.chunks_made == looker.world.chunks_made < @made + budget
+    @expect_fault(outcome, @model.first_faults(needs), missing)
+  } else {
+    made = missing.filter(need => @tour.has_loaded(need))
+    rest = missing.difference(made)
+    expect made.size == min(budget, missing.size) and outcome == :lacks(rest.size)
+    expect @model.first_faults(made).is_empty()
+    expect made.all(first => rest.all(later => first.layer() <= later.layer()))
+    @made += made.size
+    edit holder = @holders.get_or_insert(who, Holder {})
+    holder.held.add_all(needs.difference(rest))
+    holder.prepared = needs
+  }
+}
+
+fn Comparison.expect_fault(edit self, outcome: Outcome, faults: [Need], missing: Set<Need>) {
+  layer = faults[0].layer()
+  expect outcome is :refused(:chunk_failed(name, chunk, problem))
+    and name == "{layer}"
+    and faults.has(:generated(layer, chunk))
+    and (problem is :beyond_distance(_, _, _)) == (@model.recipes[layer].flaw is :overreads)
+
+  // It made all of the layers below the fault, and none of those above.
+  expect missing.count(need => need.layer() < layer)
+    <= @tour.world.chunks_made - @made
+    <= missing.count(need => need.layer() <= layer) - faults.size
+
+  @made = @tour.world.chunks_made
+}
+
 fn compare_with_model(
   recipes: [Recipe],
   layers_at_first: Int,
   seed: u64,
   steps: [Step],
-  origin: Point = Point { x: 0, y: 0 },
+  origin: Point = center,
   limit: Int = 100_000,
 ) {
-  var tour = Tour.new(recipes, layers_at_first, seed, limit)
-  var model = Model { seed, recipes: copy recipes }
-  var needs_of = Map<Who, Set<Need>>(), needed = Set<Need>()
+  var both = Comparison {
+    tour: Tour.new(recipes, layers_at_first, seed, limit),
+    model: Model { seed, recipes: copy recipes },
+  }
+
   for step in steps {
-    var made = tour.world.chunks_made
-    match step {
-      :look(who, place) => {
-        area = Area(origin.x + place.x, origin.y + place.y, place.width, place.height)
-        outcome = tour.look(who, area)
-        layers = tour.viewers[who].1
-        var needs = Set<Need>()
-        model.add_needs(edit needs, layers, distances_of(who), area)
-        missing = needs.difference(needed)
-        faults = model.first_faults(needs)
-        if needs.size > limit {
-          expect outcome == :refused(:too_large(limit))
-        } else if faults.first() is some(fault) {
-          expect outcome is :refused(:chunk_failed(name, chunk, problem))
-            and name == "{fault.layer()}"
-            and faults.has(:generated(fault.layer(), chunk))
-            and (problem is :beyond_distance(_, _, _))
-              == (recipes[fault.layer()].flaw is :overreads)
-
-          // It made all of the layers below the fault, and none of those above.
-          expect missing.count(need => need.layer() < fault.layer())
-            <= tour.world.chunks_made - made
-            <= missing.count(need => need.layer() <= fault.layer()) - faults.size
-
-          made = tour.world.chunks_made
-        } else {
-          expect outcome == :saw(model.seen(layers, distances_of(who), area))
-          made += missing.size
-          needs_of[who] = needs
-        }
+    match both.tour.call_for(step, origin) {
+      :look(who, area) => both.look(who, area)
+      :prepare(who, area, budget) => both.prepare(who, area, budget)
+      :cancel(who) => {
+        both.tour.cancel(who)
+        if edit both.holders.get(who) is some(holder) { holder.prepared.clear() }
       }
       :leave(who) => {
-        tour.leave(who)
-        needs_of.swap_remove(who)
+        both.tour.leave(who)
+        both.holders.swap_remove(who)
       }
-      :add_layer => tour.add_layer()
+      :add_layer => both.tour.add_layer()
     }
 
-    needed = Set()
-    for _, needs in needs_of { needed.add_all(needs) }
-    expect tour.world.chunks_loaded() == needed.size and tour.world.chunks_made == made
+    for who in both.holders.keys() { both.holders[who].let_go() }
+    loaded = both.loaded()
+    expect both.tour.world.chunks_loaded() == loaded.size
+      and both.tour.world.chunks_made == both.made
+    expect loaded.all(need => both.tour.has_loaded(need))
   }
 }
 
@@ -305,7 +430,8 @@ test "it still agrees on which looks are too large" (
   var needs = Set<Need>()
   Model { seed, recipes: copy recipes }.add_needs(edit needs, 3, distances_of(who), place.area())
   limit = max(1, needs.size - each(0, 1))
-  compare_with_model(recipes, 3, seed, steps + [:look(who, place)], limit: limit)
+  last: List<Step> = [:look(who, place), :prepare(who, place, 1)]
+  compare_with_model(recipes, 3, seed, steps + last, limit: limit)
 }
 
 // Near the edge, these leave room for all that a look can depend on.
@@ -334,8 +460,10 @@ fn compare_with_new_world(
 ) {
   var tour = Tour.new(recipes, layers_at_first, seed), fresh = Tour.new(recipes, 3, seed)
   for step in steps {
-    match step {
-      :look(who, place) => _ = tour.look(who, place.area())
+    match tour.call_for(step) {
+      :look(who, there) => _ = tour.look(who, there)
+      :prepare(who, there, budget) => _ = tour.prepare(who, there, budget)
+      :cancel(who) => tour.cancel(who)
       :leave(who) => tour.leave(who)
       :add_layer => tour.add_layer()
     }
