@@ -72,6 +72,21 @@ pub fn Area.overlaps(self, other: Area) -> Bool {
   @left <= other.right and other.left <= @right and @top <= other.bottom and other.top <= @bottom
 }
 
+// Returns the tiles that are in both areas, if there are any.
+internal fn Area.shared_with(self, other: Area) -> Area? {
+  claim every point: Point {
+    (result is some(both) and both.has(point)) == (@has(point) and other.has(point))
+  }
+
+  if not @overlaps(other) { return none }
+  Area {
+    left: max(@left, other.left),
+    top: max(@top, other.top),
+    right: min(@right, other.right),
+    bottom: min(@bottom, other.bottom),
+  }
+}
+
 // Returns the area with a margin added on every side.
 pub fn Area.grown(self, margin: Distance) -> Area {
   claim @left - result.left == margin and result.right - @right == margin

@@ -24,6 +24,21 @@ pub fn plan_for(stages: [Outline], inputs: [Input], area: Area) -> Plan? {
   }
 
   if not whole_world.covers(area) { return none }
+  plan = plan_up_to_edge(stages, inputs, area)
+  for index, blocks in plan {
+    for block in blocks {
+      if not whole_world.covers(ground_of(block, stages[index].chunk_size)) { return none }
+    }
+  }
+
+  plan
+}
+
+// Plans an area that may pass the edge. What's read by chunks that lie wholly past it is left out,
+// which keeps the numbers in range however many stages there are.
+pub fn plan_up_to_edge(stages: [Outline], inputs: [Input], area: Area) -> Plan {
+  claim if reads_only_earlier(stages) { is_exact_up_to_edge(result, stages, inputs, area) }
+
   var plan = List.filled(stages.size, List<Area>())
   add_inputs(edit plan, stages, inputs, area)
 
@@ -34,14 +49,11 @@ pub fn plan_for(stages: [Outline], inputs: [Input], area: Area) -> Plan? {
       every id: ChunkId {
         is_planned(plan, id)
           == (is_read(stages, inputs, area, id) or any reader: ChunkId {
-            reader.stage >= index and is_planned(plan, reader) and is_made_from(stages, reader, id)
+            reader.stage >= index
+              and is_planned(plan, reader)
+              and touches_world(stages, reader)
+              and is_made_from(stages, reader, id)
           })
-      }
-    }
-
-    invariant if reads_only_earlier(stages) {
-      every id: ChunkId {
-        if id.stage >= index and is_planned(plan, id) { whole_world.has(id.position) }
       }
     }
 
@@ -54,16 +66,8 @@ pub fn plan_for(stages: [Outline], inputs: [Input], area: Area) -> Plan? {
             or any i in 0..done { is_source(stages, index, blocks[i], id) })
       }
 
-      invariant every i in 0..done { whole_world.covers(blocks[i]) }
-
-      ground = ground_of(block, stage.chunk_size)
-      if not whole_world.covers(ground) { return none }
-      add_inputs(edit plan, stages, stage.inputs, ground)
-      prove every id: ChunkId {
-        is_read(stages, stage.inputs, ground, id) == is_source(stages, index, block, id)
-      } by {
-        block_reads_as_its_chunks(stages, index, block, ground, id)
-      }
+      inside = block.shared_with(chunks_reaching(whole_world, stage.chunk_size, 0)) else continue
+      add_inputs(edit plan, stages, stage.inputs, ground_of(inside, stage.chunk_size))
     }
   }
 
@@ -176,6 +180,27 @@ pub spec fn is_exact(plan: Plan, stages: [Outline], inputs: [Input], area: Area)
         is_planned(plan, reader) and is_made_from(stages, reader, id)
       })
   }
+}
+
+// The same, but for what's only read by chunks that lie wholly past the edge.
+pub spec fn is_exact_up_to_edge(
+  plan: Plan,
+  stages: [Outline],
+  inputs: [Input],
+  area: Area,
+) -> Bool {
+  plan.size == stages.size and every id: ChunkId {
+    is_planned(plan, id)
+      == (is_read(stages, inputs, area, id) or any reader: ChunkId {
+        is_planned(plan, reader)
+          and touches_world(stages, reader)
+          and is_made_from(stages, reader, id)
+      })
+  }
+}
+
+spec fn touches_world(stages: [Outline], id: ChunkId) -> Bool {
+  stages.get(id.stage) is some(stage) and can_reach(id.position, stage.chunk_size, 0, whole_world)
 }
 
 pub spec fn reads_only_earlier(stages: [Outline]) -> Bool {

@@ -40,3 +40,17 @@ test "where two blocks cross, their chunk is listed once, with the first of them
   ids = chunks_in([[Area(-1, 0, 3, 1), Area(0, -1, 1, 3)]])
   expect ids.map(id => (id.position.x, id.position.y)) == [(-1, 0), (0, 0), (1, 0), (0, -1), (0, 1)]
 }
+
+test "past the edge, a chunk that straddles it still has all of its sources planned" {
+  // The last chunk of ten tiles starts two tiles inside the edge, and reads three tiles back.
+  stages = [stage(1, []), stage(10, [(0, 3)])]
+  plan = plan_up_to_edge(stages, [Input { stage: 1, distance: 0 }], Area(edge - 1, 0, 1000, 1))
+  expect plan[0] == [Area(edge - 5, -3, 16, 16)]
+}
+
+test "planning up to the edge doesn't overflow, in twenty stages of the largest numbers" {
+  (size, most) = (each(1, 3, (1 << 60) - 1, 1 << 60), 1 << 60)
+  stages = List.filled_by(20, n => stage(size, List.filled_by(n, i => (i, most)), reach: most))
+  plan = plan_up_to_edge(stages, [Input { stage: 19, distance: most }], whole_world.grown(most))
+  expect plan.all(blocks => blocks is [block] and ground_of(block, size).covers(whole_world))
+}
