@@ -10,7 +10,7 @@ import ./layers { FeatureLayer, Read, TileLayer }
 import ./need { ChunkLimit, need_counts_each_once, need_of, needs_more_than }
 import ./plan {
   ChunkId, Input, Plan, chunks_in, has_sources_first, is_exact, is_planned, is_within_edge,
-  plan_for,
+  plan_for, plan_up_to_edge,
 }
 import ./problem { LookError, Problem, SetupError }
 import ./settle { Overlap, beats }
@@ -135,8 +135,9 @@ pub fn World.add_features(
   proof if before.are_sound(@store) { before.stay_sound(@stages, @store) }
 }
 
-// Adds a viewer of some of the layers. It needs no chunks until it looks somewhere.
-pub fn World.add_viewer(edit self, reads: [Read]) -> Viewer fails SetupError {
+// Adds a viewer of some of the layers. It holds no chunks until it looks or prepares. It keeps one
+// that it holds while a look at its area, grown by the margin, would need it.
+pub fn World.add_viewer(edit self, reads: [Read], margin: Distance = 0) -> Viewer fails SetupError {
   claim if succeeds {
     not (old @viewers).has(result)
       and @viewers.get(result) is some(watch)
@@ -147,7 +148,7 @@ pub fn World.add_viewer(edit self, reads: [Read]) -> Viewer fails SetupError {
   claim every other, _ in @viewers { (old @viewers).has(other) or (succeeds and other == result) }
 
   viewer = Viewer { world_seed: @seed, world_name: @name, number: @viewers_added }
-  @viewers[viewer] = Watch { reads: proof_only(reads), inputs: @stages.inputs(reads) }
+  @viewers[viewer] = Watch { reads: proof_only(reads), inputs: @stages.inputs(reads), margin }
   @viewers_added += 1
   viewer
 }
@@ -213,15 +214,21 @@ pub fn World.look(edit self, viewer: Viewer, area: Area) -> View<Tile, Thing> fa
 
   edit watch = @viewers.get(viewer) else fail :unknown_viewer
   plan = plan_for(@stages.outlines, watch.inputs, area) else fail :beyond_edge
-  if plan != watch.plan {
-    // A plan that the viewer already has was within the limit, so only a new one is counted.
+  nearby = if watch.margin == 0 {
+    Plan()
+  } else {
+    plan_up_to_edge(@stages.outlines, watch.inputs, area.grown(watch.margin))
+  }
+
+  if plan != watch.plan or nearby != watch.nearby {
+    // A plan that the viewer already has was within the limit, so standing still counts nothing.
     if needs_more_than(plan, @chunk_limit) { fail :too_large(@chunk_limit) }
 
     // The new chunks are held first, so that those in both plans aren't released.
     needed = chunks_in(plan)
     prove has_sources_first(@stages.outlines, needed)
     _ = hold_in_order(@stages, needed, needed.size, edit @store, edit @chunks_made)
-    watch.move_to(plan, edit @store)
+    watch.move_to(plan, nearby, edit @store)
   }
 
   prove if (old self).is_sound() { @stages.are_sound(@store) }

@@ -12,13 +12,13 @@ pub proof fn keeps_just_what_is_held<Tile: Owned, Thing: Owned>(
 }
 
 // What the limit counts is just what would be in memory if the viewer were the only one, and had
-// nothing prepared.
+// no margin and nothing prepared.
 pub proof fn a_lone_viewer_loads_its_need<Tile: Owned, Thing: Owned>(
   world: World<Tile, Thing>,
   viewer: Viewer,
 ) {
   require every other: Viewer { world.viewers.has(other) == (other == viewer) }
-  require world.viewers[viewer].prepared.is_empty()
+  require world.viewers[viewer].margin == 0, world.viewers[viewer].prepared.is_empty()
 
   claim world.chunks_loaded() == need_of(world.viewers[viewer].plan)
   claim world.chunks_loaded() <= world.chunk_limit

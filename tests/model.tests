@@ -169,13 +169,13 @@ fn Model.first_faults(edit self, needs: Set<Need>) -> List<Need> {
 }
 
 // The chunks that a viewer holds, and those that it has a use for.
-type Holder { held: Set<Need> = Set(), looked: Set<Need> = Set(), prepared: Set<Need> = Set() }
+type Holder { held: Set<Need> = Set(), nearby: Set<Need> = Set(), prepared: Set<Need> = Set() }
 
 fn Holder.let_go(edit self) {
-  @held = @held.filter(need => @looked.has(need) or @prepared.has(need))
+  @held = @held.filter(need => @nearby.has(need) or @prepared.has(need))
 }
 
-type Who = ann | bo | cy
+type Who = ann | bo | cy | di
 type Coordinate = Int where -20 <= it <= 20
 type Extent = Int where 1 <= it <= 9
 data Place { x: Coordinate, y: Coordinate, width: Extent, height: Extent }
@@ -200,13 +200,19 @@ fn Place.area(self, origin: Point = center) -> Area {
   Area(origin.x + @x, origin.y + @y, @width, @height)
 }
 
-// Each viewer reads its own choice of layers, and the first reads them all.
+// Each viewer reads its own choice of layers, and two read them all.
 fn distances_of(who: Who) -> Distances {
   match who {
-    :ann => [0, 1, 2]
+    :ann | :di => [0, 1, 2]
     :bo => [none, none, 0]
     :cy => [3, 0, none]
   }
+}
+
+table margin_of(who: Who) -> Int {
+  :ann or :bo => 0
+  :di         => 4
+  :cy         => 11
 }
 
 // A world that takes generated steps. A viewer only reads the layers that were there when it came.
@@ -227,7 +233,8 @@ fn Tour.new(recipes: [Recipe], layers: Int, seed: u64, limit: Int = 100_000) -> 
 // Returns a viewer and how many layers it knows of, and adds it if it's new.
 fn Tour.viewer(edit self, who: Who) -> (Viewer, Int) {
   if not @viewers.has(who) {
-    @viewers[who] = (@world.add_viewer(reads_of(@recipes[..@layers], distances_of(who))), @layers)
+    reads = reads_of(@recipes[..@layers], distances_of(who))
+    @viewers[who] = (@world.add_viewer(reads, margin_of(who)), @layers)
   }
 
   @viewers[who]
@@ -319,9 +326,10 @@ fn Comparison.look(edit self, who: Who, area: Area) {
   } else {
     expect outcome == :saw(@model.seen(@tour.viewers[who].1, distances_of(who), area))
     @made += missing.size
+    nearby = @needs(who, widen(area, margin_of(who)))
     edit holder = @holders.get_or_insert(who, Holder {})
     holder.held.add_all(needs)
-    holder.looked = needs
+    holder.nearby = nearby
   }
 }
 

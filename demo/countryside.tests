@@ -1,0 +1,45 @@
+import strata { Viewer }
+
+fn add_camera(edit world: World<Ground, Thing>, margin: Int) -> Viewer {
+  world.add_viewer([terrain.within(0), villages.within(0), roads.within(0)], margin)
+}
+
+// Returns how many chunks are made by a thousand steps to and fro over a seam.
+fn made_by_pacing(margin: Int) -> Int {
+  var world = new_world(1)
+  camera = add_camera(edit world, margin)
+  _ = world.look(camera, Area(56, 0, 96, 40))
+  expect world.chunks_made == 903
+  for step in 0..1000 { _ = world.look(camera, Area(57 - step % 2, 0, 96, 40)) }
+  world.chunks_made - 903
+}
+
+test "a margin stops a seam's chunks from being made again and again" {
+  set_time_limit(120s)
+  expect made_by_pacing(16) == 207 and made_by_pacing(0) == 103_500
+}
+
+test "a walk that prepares sixteen chunks a step never makes one in a look" {
+  set_time_limit(120s)
+  var fresh = new_world(1), world = new_world(1)
+  whole = fresh.look(add_camera(edit fresh, 0), Area(0, 0, 2096, 40))
+  camera = add_camera(edit world, 32)
+  var calls = 1
+  while world.prepare(camera, Area(-16, -16, 128, 72), 16) > 0 { calls += 1 }
+  expect calls == 70
+
+  var most_loaded = 0
+  for x in 0..=2000 {
+    _ = world.prepare(camera, Area(x - 16, -16, 128, 72), 16)
+    most_loaded = max(most_loaded, world.chunks_loaded())
+    (area, made) = (Area(x, 0, 96, 40), world.chunks_made)
+    view = world.look(camera, area)
+    expect world.chunks_made == made
+    expect view.tiles(terrain, area) == whole.tiles(terrain, area)
+    for layer in [villages, roads] {
+      expect view.features(layer, area) == whole.features(layer, area)
+    }
+  }
+
+  expect most_loaded == 1317 and world.chunks_made == 6527
+}
