@@ -66,12 +66,24 @@ pub fn plan_up_to_edge(stages: [Outline], inputs: [Input], area: Area) -> Plan {
             or any i in 0..done { is_source(stages, index, blocks[i], id) })
       }
 
-      inside = block.shared_with(chunks_reaching(whole_world, stage.chunk_size, 0)) else continue
+      inside = part_in_world(block, stage.chunk_size) else continue
       add_inputs(edit plan, stages, stage.inputs, ground_of(inside, stage.chunk_size))
     }
   }
 
   plan
+}
+
+// Returns the chunks of a block that have a tile inside the edge, if there are any.
+fn part_in_world(block: Area, size: ChunkSize) -> Area? {
+  claim every position: Point {
+    (result is some(inside) and inside.has(position))
+      == (block.has(position) and can_reach(position, size, 0, whole_world))
+  }
+
+  // Nearly every block is inside, and this saves it some divisions.
+  if whole_world.covers(ground_of(block, size)) { return block }
+  block.shared_with(chunks_reaching(whole_world, size, 0))
 }
 
 // Lists each chunk once, with a chunk's inputs ahead of it.

@@ -32,10 +32,16 @@ pub fn Watch.move_to<T: Owned>(
 ) {
   var earlier = chunks_in(@plan)
   earlier.extend(@kept)
-  @kept = store.let_go_unless(
-    earlier,
-    id => (has_chunk(nearby, id) or has_chunk(@prepared, id)) and not has_chunk(plan, id),
-  )
+  if nearby.is_empty() and @prepared.is_empty() {
+    store.let_go(earlier)
+    @kept = []
+  } else {
+    @kept = store.let_go_unless(
+      earlier,
+      id => (has_chunk(nearby, id) or has_chunk(@prepared, id)) and not has_chunk(plan, id),
+    )
+  }
+
   @plan = plan
   @nearby = nearby
 }
