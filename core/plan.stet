@@ -23,12 +23,30 @@ pub fn plan_for(stages: [Outline], inputs: [Input], area: Area) -> Plan? {
     is_exact(plan, stages, inputs, area) and is_within_edge(plan)
   }
 
+  claim if reads_only_earlier(stages) and result is some(plan) {
+    suffices(plan, stages, inputs, area)
+  }
+
   if not whole_world.covers(area) { return none }
   plan = plan_up_to_edge(stages, inputs, area)
   for index, blocks in plan {
-    for block in blocks {
+    invariant every id: ChunkId {
+      if id.stage < index and is_planned(plan, id) { is_inside_edge(stages, id) }
+    }
+
+    for done, block in blocks {
+      invariant every position: Point {
+        if is_in_any(blocks[..done], position) {
+          is_inside_edge(stages, ChunkId { stage: index, position })
+        }
+      }
+
       if not whole_world.covers(ground_of(block, stages[index].chunk_size)) { return none }
     }
+  }
+
+  prove every id: ChunkId {
+    if is_planned(plan, id) { touches_world(stages, id) and whole_world.has(id.position) }
   }
 
   plan
@@ -62,12 +80,22 @@ pub fn plan_up_to_edge(stages: [Outline], inputs: [Input], area: Area) -> Plan {
     for done, block in blocks {
       invariant every id: ChunkId {
         is_planned(plan, id)
-          == (is_planned(before, id)
-            or any i in 0..done { is_source(stages, index, blocks[i], id) })
+          == (is_planned(before, id) or any reader: ChunkId {
+            reader.stage == index
+              and is_in_any(blocks[..done], reader.position)
+              and touches_world(stages, reader)
+              and is_made_from(stages, reader, id)
+          })
       }
 
       inside = part_in_world(block, stage.chunk_size) else continue
-      add_inputs(edit plan, stages, stage.inputs, ground_of(inside, stage.chunk_size))
+      ground = ground_of(inside, stage.chunk_size)
+      add_inputs(edit plan, stages, stage.inputs, ground)
+      prove every id: ChunkId {
+        is_read(stages, stage.inputs, ground, id) == is_source(stages, index, inside, id)
+      } by {
+        block_reads_as_its_chunks(stages, index, inside, ground, id)
+      }
     }
   }
 
@@ -211,6 +239,30 @@ pub spec fn is_exact_up_to_edge(
   }
 }
 
+// Whether a plan has at least what a look at the area needs, and none of it is beyond the edge.
+pub spec fn suffices(plan: Plan, stages: [Outline], inputs: [Input], area: Area) -> Bool {
+  whole_world.covers(area)
+    and every id: ChunkId {
+      if is_planned(plan, id) { is_inside_edge(stages, id) }
+    }
+    and every id: ChunkId {
+      if is_read(stages, inputs, area, id) { is_planned(plan, id) }
+    }
+    and every reader: ChunkId {
+      every id: ChunkId {
+        if is_planned(plan, reader) and is_made_from(stages, reader, id) { is_planned(plan, id) }
+      }
+    }
+}
+
+spec fn is_inside_edge(stages: [Outline], id: ChunkId) -> Bool {
+  stages.get(id.stage) is some(stage)
+    and -edge <= id.position.x * stage.chunk_size
+    and (id.position.x + 1) * stage.chunk_size <= edge
+    and -edge <= id.position.y * stage.chunk_size
+    and (id.position.y + 1) * stage.chunk_size <= edge
+}
+
 spec fn touches_world(stages: [Outline], id: ChunkId) -> Bool {
   stages.get(id.stage) is some(stage) and can_reach(id.position, stage.chunk_size, 0, whole_world)
 }
@@ -235,15 +287,6 @@ pub spec fn is_within_edge(plan: Plan) -> Bool {
 pub spec fn is_by_stage(ids: [ChunkId]) -> Bool {
   every j in 0..ids.size {
     every i in 0..j { ids[i].stage <= ids[j].stage }
-  }
-}
-
-// Whether each chunk comes after all those that it's made from.
-pub spec fn has_sources_first(stages: [Outline], ids: [ChunkId]) -> Bool {
-  every at, id in ids {
-    every source: ChunkId {
-      if is_made_from(stages, id, source) { ids[..at].has(source) }
-    }
   }
 }
 

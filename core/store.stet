@@ -1,6 +1,6 @@
 // The chunks that are in memory. Each stays for as long as something holds it.
 
-import ./plan { ChunkId }
+import ./plan { ChunkId, is_by_stage }
 
 pub type Store<T: Owned> { chunks: Map<ChunkId, Loaded<T>> }
   claim every _, loaded in @chunks { loaded.holds > 0 }
@@ -32,8 +32,36 @@ pub fn Store.hold(edit self, id: ChunkId) -> Bool {
 
 // Adds a hold to each of these chunks that's in memory. Returns those, and then the others.
 pub fn Store.hold_loaded(edit self, ids: [ChunkId]) -> (List<ChunkId>, List<ChunkId>) {
+  claim every id: ChunkId { identical(@get(id), (old self).get(id)) }
+  claim every id: ChunkId { @holds(id) == (old self).holds(id) + result.0.count_of(id) }
+  claim every id: ChunkId {
+    result.0.count_of(id) == if @get(id) is none { 0 } else { ids.count_of(id) }
+  }
+
+  claim every id: ChunkId {
+    result.1.count_of(id) == if @get(id) is none { ids.count_of(id) } else { 0 }
+  }
+
+  claim if is_by_stage(ids) { is_by_stage(result.1) }
+
   var held = List<ChunkId>(), missing = List<ChunkId>()
-  for id in ids {
+  for done, id in ids {
+    invariant every each: ChunkId { identical(@get(each), (old self).get(each)) }
+    invariant every each: ChunkId { @holds(each) == (old self).holds(each) + held.count_of(each) }
+    invariant every each: ChunkId {
+      held.count_of(each) == if @get(each) is none { 0 } else { ids[..done].count_of(each) }
+    }
+
+    invariant every each: ChunkId {
+      missing.count_of(each) == if @get(each) is none { ids[..done].count_of(each) } else { 0 }
+    }
+
+    invariant if is_by_stage(ids) {
+      is_by_stage(missing) and every each in missing {
+        every later in done..ids.size { each.stage <= ids[later].stage }
+      }
+    }
+
     if @hold(id) { held.push(id) } else { missing.push(id) }
   }
 
@@ -73,8 +101,30 @@ pub fn Store.let_go_unless(
   ids: [ChunkId],
   has_use: fn(ChunkId) -> Bool,
 ) -> List<ChunkId> {
+  claim every id: ChunkId {
+    result.count_of(id) == if has_use(id) { ids.count_of(id) } else { 0 }
+  }
+
+  claim every id: ChunkId {
+    @holds(id) == (old self).holds(id) - ids.count_of(id) + result.count_of(id)
+  }
+
+  claim every id: ChunkId { @get(id) is none or identical(@get(id), (old self).get(id)) }
+
   var kept = List<ChunkId>()
-  for id in ids {
+  for done, id in ids {
+    invariant every each: ChunkId {
+      kept.count_of(each) == if has_use(each) { ids[..done].count_of(each) } else { 0 }
+    }
+
+    invariant every each: ChunkId {
+      @holds(each) == (old self).holds(each) - ids[..done].count_of(each) + kept.count_of(each)
+    }
+
+    invariant every each: ChunkId {
+      @get(each) is none or identical(@get(each), (old self).get(each))
+    }
+
     if has_use(id) { kept.push(id) } else { @let_go([id]) }
   }
 

@@ -2,7 +2,7 @@
 
 import ./geometry { Distance }
 import ./layers { Read }
-import ./plan { ChunkId, Input, Plan, chunks_in, has_chunk, is_planned }
+import ./plan { ChunkId, Input, Plan, chunks_in, has_chunk, is_by_stage, is_planned }
 import ./store { Store }
 
 pub data Watch {
@@ -30,6 +30,19 @@ pub fn Watch.move_to<T: Owned>(
   take nearby: Plan,
   edit store: Store<T>,
 ) {
+  claim identical(self, Watch { ..old self, plan: old plan, nearby: old nearby, kept: @kept })
+  claim every id: ChunkId {
+    @kept.has(id) == ((old self).holds(id) and @has_use_for(id) and not is_planned(@plan, id))
+  }
+
+  claim every id: ChunkId {
+    store.holds(id) == (old store).holds(id) - (old self).holds_on(id) + @kept.count_of(id)
+  }
+
+  claim every id: ChunkId {
+    store.get(id) is none or identical(store.get(id), (old store).get(id))
+  }
+
   var earlier = chunks_in(@plan)
   earlier.extend(@kept)
   if nearby.is_empty() and @prepared.is_empty() {
@@ -49,6 +62,20 @@ pub fn Watch.move_to<T: Owned>(
 // Changes the prepared area, or cancels it if the plan is empty. The plan's own chunks have just
 // been held again, so their earlier holds go too, or they would pile up.
 pub fn Watch.prepare_for<T: Owned>(edit self, take plan: Plan, edit store: Store<T>) {
+  claim identical(self, Watch { ..old self, prepared: old plan, missing: [], kept: @kept })
+  claim every id: ChunkId {
+    @kept.has(id)
+      == ((old @kept).has(id) and is_planned(@nearby, id) and not is_planned(@prepared, id))
+  }
+
+  claim every id: ChunkId {
+    store.holds(id) == (old store).holds(id) - (old @kept).count_of(id) + @kept.count_of(id)
+  }
+
+  claim every id: ChunkId {
+    store.get(id) is none or identical(store.get(id), (old store).get(id))
+  }
+
   @kept = store.let_go_unless(@kept, id => has_chunk(@nearby, id) and not has_chunk(plan, id))
   @prepared = plan
   @missing = []
@@ -60,4 +87,22 @@ pub spec fn Watch.holds_on(self, id: ChunkId) -> Int {
   claim result >= 0 and (result > 0) == @holds(id)
 
   Int(is_planned(@plan, id)) + @kept.count_of(id)
+}
+
+// Whether its look, its margin or its prepared area has a use for a chunk.
+pub spec fn Watch.has_use_for(self, id: ChunkId) -> Bool {
+  is_planned(@plan, id) or is_planned(@nearby, id) or is_planned(@prepared, id)
+}
+
+// Whether it keeps nothing that it has no use for, and knows what its prepared area lacks.
+pub spec fn Watch.is_tidy(self) -> Bool {
+  (@margin > 0 or @nearby.is_empty())
+    and every id: ChunkId {
+      if @kept.has(id) { is_planned(@nearby, id) or is_planned(@prepared, id) }
+    }
+    and every id: ChunkId {
+      if is_planned(@prepared, id) { @holds(id) or @missing.has(id) }
+    }
+    and every id: ChunkId { @missing.count_of(id) <= Int(is_planned(@prepared, id)) }
+    and is_by_stage(@missing)
 }

@@ -9,8 +9,8 @@ import ./grid { Grid }
 import ./layers { FeatureLayer, Read, TileLayer }
 import ./need { ChunkLimit, need_counts_each_once, need_of, needs_more_than }
 import ./plan {
-  ChunkId, Input, Plan, chunks_in, has_sources_first, is_exact, is_planned, is_within_edge,
-  plan_for, plan_up_to_edge,
+  ChunkId, Input, Plan, chunks_in, is_by_stage, is_exact, is_exact_up_to_edge, is_made_from,
+  is_planned, is_within_edge, plan_for, plan_up_to_edge,
 }
 import ./problem { LookError, Problem, SetupError }
 import ./settle { Overlap, beats }
@@ -40,6 +40,7 @@ pub type World<Tile: Owned, Thing: Owned> {
 
   // A chunk's holds are just those of the viewers.
   claim every id: ChunkId { @store.holds(id) == holds_by(@viewers, id) }
+  claim every _, watch in @viewers { watch.is_tidy() }
   claim every viewer, _ in @viewers { viewer.number < @viewers_added }
   claim every viewer, _ in @viewers { viewer.world_seed == @seed and viewer.world_name == @name }
   claim every _, watch in @viewers { @stages.declares(watch.inputs, watch.reads) }
@@ -48,6 +49,8 @@ pub type World<Tile: Owned, Thing: Owned> {
   claim every _, watch in @viewers {
     is_within_edge(watch.plan) and need_of(watch.plan) <= @chunk_limit
   }
+
+  claim every _, watch in @viewers { need_of(watch.prepared) <= @chunk_limit }
 
   // A stage's seed comes from the world's seed and its layer's name, and from nothing else.
   claim every stage in @stages.all { stage.seed == layer_seed(@seed, stage.layer) }
@@ -142,7 +145,10 @@ pub fn World.add_viewer(edit self, reads: [Read], margin: Distance = 0) -> Viewe
     not (old @viewers).has(result)
       and @viewers.get(result) is some(watch)
       and watch.reads == reads
+      and watch.margin == margin
       and watch.plan.is_empty()
+      and watch.nearby.is_empty()
+      and watch.prepared.is_empty()
   }
 
   claim every other, _ in @viewers { (old @viewers).has(other) or (succeeds and other == result) }
@@ -177,6 +183,27 @@ pub fn World.look(edit self, viewer: Viewer, area: Area) -> View<Tile, Thing> fa
       and after.reads == before.reads
       and after.inputs == before.inputs
       and is_exact(after.plan, @stages.outlines, before.inputs, area)
+  }
+
+  // Of the other chunks that it held, it keeps just those that its margin or its prepared area has
+  // a use for. It takes hold of no others.
+  claim if succeeds {
+    (old @viewers).get(viewer) is some(before)
+      and @viewers.get(viewer) is some(after)
+      and after.margin == before.margin
+      and after.prepared == before.prepared
+      and after.missing == before.missing
+      and (after.margin == 0
+        or is_exact_up_to_edge(
+          after.nearby,
+          @stages.outlines,
+          before.inputs,
+          area.grown(after.margin),
+        ))
+      and every id: ChunkId {
+        after.holds(id)
+          == (is_planned(after.plan, id) or (before.holds(id) and after.has_use_for(id)))
+      }
   }
 
   // The view has the right chunks, and can be read just as far as the viewer declared.
@@ -226,7 +253,7 @@ pub fn World.look(edit self, viewer: Viewer, area: Area) -> View<Tile, Thing> fa
 
     // The new chunks are held first, so that those in both plans aren't released.
     needed = chunks_in(plan)
-    prove has_sources_first(@stages.outlines, needed)
+    prove has_sources_first(@stages, needed, @store)
     _ = hold_in_order(@stages, needed, needed.size, edit @store, edit @chunks_made)
     watch.move_to(plan, nearby, edit @store)
   }
@@ -245,6 +272,70 @@ pub fn World.look(edit self, viewer: Viewer, area: Area) -> View<Tile, Thing> fa
 // the budget allows. Returns how many are still missing. This replaces the area that the viewer had
 // prepared, but doesn't move it. If it fails, the viewer is as it was.
 pub fn World.prepare(edit self, viewer: Viewer, area: Area, budget: Budget) -> Int fails LookError {
+  // Only the prepared area changes, and it has just the chunks that a look there would need.
+  claim if succeeds {
+    (old @viewers).get(viewer) is some(before)
+      and @viewers.get(viewer) is some(after)
+      and identical(after, Watch {
+        ..before,
+        prepared: after.prepared,
+        missing: after.missing,
+        kept: after.kept,
+      })
+      and is_exact(after.prepared, @stages.outlines, before.inputs, area)
+  }
+
+  // The viewer holds each of those that's in memory, and none of them was released. Of the others
+  // that it held, it keeps just those that its look or its margin has a use for.
+  claim if succeeds {
+    (old @viewers).get(viewer) is some(before)
+      and @viewers.get(viewer) is some(after)
+      and every id: ChunkId {
+        if is_planned(after.prepared, id) {
+          after.holds(id) == (@store.get(id) is not none)
+            and (after.holds(id) or (old @store).get(id) is none)
+        } else {
+          after.holds(id) == (before.holds(id) and after.has_use_for(id))
+        }
+      }
+  }
+
+  // The result counts each of those that isn't in memory once.
+  claim if succeeds {
+    @viewers.get(viewer) is some(after) and result == after.missing.size and every id: ChunkId {
+      after.missing.count_of(id) == Int(is_planned(after.prepared, id) and @store.get(id) is none)
+    }
+  }
+
+  // It never goes over its budget, even if it fails, and it spends all of it unless none is
+  // missing.
+  claim Stages.make.calls.size <= budget
+  claim 0 <= @chunks_made - old @chunks_made <= budget
+  claim if succeeds and result > 0 { @chunks_made == old @chunks_made + budget }
+
+  // It's refused just as a look would be, and otherwise only fails if a look would.
+  claim (fails :unknown_viewer) == not (old @viewers).has(viewer)
+  claim if (old @viewers).get(viewer) is some(before)
+      and plan_for(@stages.outlines, before.inputs, area) returns planned {
+    (fails :beyond_edge) == (planned is none)
+      and (fails :too_large(_)) == (planned is some(plan) and need_of(plan) > @chunk_limit)
+  }
+
+  claim if (old self).is_sound()
+      and (old @viewers).get(viewer) is some(before)
+      and plan_for(@stages.outlines, before.inputs, area) returns some(plan)
+      and (fails :chunk_failed(_, _, _)) {
+    any id: ChunkId { is_planned(plan, id) and not @stages.can_make(id) }
+  }
+
+  claim if fails { identical(@viewers, old @viewers) }
+  claim if fails :unknown_viewer { identical(self, old self) }
+  claim if fails :too_large(limit) { limit == @chunk_limit and identical(self, old self) }
+  claim if fails :too_large(_) { Stages.make never called }
+  claim every other: Viewer {
+    other == viewer or identical(@viewers.get(other), (old @viewers).get(other))
+  }
+
   edit watch = @viewers.get(viewer) else fail :unknown_viewer
   plan = plan_for(@stages.outlines, watch.inputs, area) else fail :beyond_edge
   is_new = plan != watch.prepared
@@ -252,19 +343,73 @@ pub fn World.prepare(edit self, viewer: Viewer, area: Area, budget: Budget) -> I
 
   // Asking again only visits the chunks that were missing, so an area that's ready costs little.
   wanted = if is_new { chunks_in(plan) } else { copy watch.missing }
-  reached = hold_in_order(@stages, wanted, budget, edit @store, edit @chunks_made)
-  (held, missing) = @store.hold_loaded(wanted[reached..])
+  prove is_by_stage(wanted)
+  prove every id: ChunkId { wanted.count_of(id) <= Int(is_planned(plan, id)) }
+  prove every id: ChunkId {
+    if is_planned(plan, id) { wanted.has(id) or @store.get(id) is not none }
+  }
+
+  prove has_sources_first(@stages, wanted, @store)
+  spec before = watch
+  (held, missing) = hold_on_budget(@stages, wanted, budget, edit @store, edit @chunks_made)
+  prove every id: ChunkId {
+    if is_planned(plan, id) { wanted.has(id) or before.holds(id) }
+  }
+
+  prove every id: ChunkId {
+    if before.holds(id) { @store.get(id) is not none }
+  }
+
+  prove every id: ChunkId {
+    if @store.get(id) is none { wanted.count_of(id) == Int(is_planned(plan, id)) }
+  }
+
+  prove every id: ChunkId {
+    missing.count_of(id) == Int(is_planned(plan, id) and @store.get(id) is none)
+  }
+
+  prove every id: ChunkId {
+    held.has(id) == (wanted.has(id) and @store.get(id) is not none)
+  }
+
+  prove if (old self).is_sound() { @stages.are_sound(@store) }
+  prove every id: ChunkId { @store.holds(id) >= before.holds_on(id) + held.count_of(id) }
+  spec filled = @store
 
   // The earlier area goes last, so that the chunks in both aren't released.
   if is_new { watch.prepare_for(plan, edit @store) }
-  watch.kept.extend(wanted[..reached])
+  prove every id: ChunkId { @store.holds(id) >= watch.holds_on(id) + held.count_of(id) }
   watch.kept.append(held)
   watch.missing = missing
+  prove every id: ChunkId {
+    if is_planned(watch.prepared, id) { watch.holds(id) == (filled.get(id) is not none) }
+  }
+
+  prove every id: ChunkId {
+    if is_planned(watch.prepared, id) { (@store.get(id) is none) == (filled.get(id) is none) }
+  }
+
+  prove watch.is_tidy()
   watch.missing.size
 }
 
 // Forgets a viewer's prepared area, if it has one, and releases the chunks that only that held.
 pub fn World.cancel_preparing(edit self, viewer: Viewer) fails LookError {
+  claim succeeds == (old @viewers).has(viewer)
+  claim if fails { fails :unknown_viewer and identical(self, old self) }
+  claim @chunks_made == old @chunks_made
+  claim if (old @viewers).get(viewer) is some(before) {
+    @viewers.get(viewer) is some(after)
+      and identical(after, Watch { ..before, prepared: [], missing: [], kept: after.kept })
+      and every id: ChunkId {
+        after.holds(id) == (before.holds(id) and after.has_use_for(id))
+      }
+  }
+
+  claim every other: Viewer {
+    other == viewer or identical(@viewers.get(other), (old @viewers).get(other))
+  }
+
   edit watch = @viewers.get(viewer) else fail :unknown_viewer
   watch.prepare_for([], edit @store)
 }
@@ -272,6 +417,43 @@ pub fn World.cancel_preparing(edit self, viewer: Viewer) fails LookError {
 // Returns how many chunks are in memory. A layer that settles overlaps has one chunk for the
 // proposals and another for the survivors.
 pub fn World.chunks_loaded(self) -> Int { @store.size() }
+
+// Holds the chunks that are in memory, and as many others as the budget lets it make. Returns
+// those, and then the rest.
+fn hold_on_budget<Tile: Owned, Thing: Owned>(
+  stages: Stages<Tile, Thing>,
+  wanted: [ChunkId],
+  budget: Budget,
+  edit store: Store<Content<Tile, Thing>>,
+  edit chunks_made: Int,
+) -> (List<ChunkId>, List<ChunkId>) fails LookError {
+  claim if stages.are_sound(old store) and has_sources_first(stages, wanted, old store) {
+    stages.are_sound(store)
+  }
+
+  claim every id: ChunkId {
+    store.holds(id) == (old store).holds(id) + if succeeds { result.0.count_of(id) } else { 0 }
+  }
+
+  claim if succeeds {
+    every id: ChunkId {
+      result.0.count_of(id) == (if store.get(id) is none { 0 } else { wanted.count_of(id) })
+        and result.1.count_of(id) == (if store.get(id) is none { wanted.count_of(id) } else { 0 })
+    }
+  }
+
+  claim if succeeds and is_by_stage(wanted) { is_by_stage(result.1) }
+  claim if succeeds and not result.1.is_empty() { chunks_made == old chunks_made + budget }
+
+  reached = hold_in_order(stages, wanted, budget, edit store, edit chunks_made)
+  (loaded, missing) = store.hold_loaded(wanted[reached..])
+  prove every id: ChunkId {
+    wanted.count_of(id) == wanted[..reached].count_of(id) + wanted[reached..].count_of(id)
+  }
+
+  prove if not missing.is_empty() { missing.count_of(missing[0]) > 0 }
+  (wanted[..reached] + loaded, missing)
+}
 
 // Holds each chunk, and makes those that are missing, until it comes to one that the budget doesn't
 // cover. Returns how many it held. If one fails, it lets go of them again. The order is fixed by
@@ -283,7 +465,7 @@ fn hold_in_order<Tile: Owned, Thing: Owned>(
   edit store: Store<Content<Tile, Thing>>,
   edit chunks_made: Int,
 ) -> Size fails LookError {
-  spec is_ready = stages.are_sound(old store) and has_sources_first(stages.outlines, needed)
+  spec is_ready = stages.are_sound(old store) and has_sources_first(stages, needed, old store)
 
   claim if is_ready { stages.are_sound(store) }
   claim if fails { fails :chunk_failed(_, _, _) }
@@ -296,8 +478,22 @@ fn hold_in_order<Tile: Owned, Thing: Owned>(
       == (old store).holds(id) + if succeeds { needed[..result].count_of(id) } else { 0 }
   }
 
+  claim Stages.make.calls.size <= budget
+  claim 0 <= chunks_made - old chunks_made <= budget
+  claim if succeeds {
+    result == needed.size
+      or (result < needed.size and budget <= result and chunks_made == old chunks_made + budget)
+  }
+
+  claim if every id in needed { (old store).get(id) is not none } {
+    succeeds and chunks_made == old chunks_made
+  }
+
   var made = 0
   for at, id in needed {
+    invariant 0 <= made <= min(at, budget) and chunks_made == old chunks_made + made
+    invariant Stages.make.calls.size == made
+    invariant made == 0 or any each in needed { (old store).get(each) is none }
     invariant if is_ready { stages.are_sound(store) }
     invariant every each: ChunkId {
       store.holds(each) == (old store).holds(each) + needed[..at].count_of(each)
@@ -318,6 +514,21 @@ fn hold_in_order<Tile: Owned, Thing: Owned>(
   needed.size
 }
 
+// Whether each chunk comes after all those that it's made from, unless they're in memory.
+spec fn has_sources_first<Tile: Owned, Thing: Owned>(
+  stages: Stages<Tile, Thing>,
+  ids: [ChunkId],
+  store: Store<Content<Tile, Thing>>,
+) -> Bool {
+  every at, id in ids {
+    every source: ChunkId {
+      if is_made_from(stages.outlines, id, source) {
+        ids[..at].has(source) or store.get(source) is not none
+      }
+    }
+  }
+}
+
 // This is true of a new world, and every method keeps it true.
 spec fn World.is_sound(self) -> Bool { @stages.are_sound(@store) }
 
@@ -325,6 +536,7 @@ spec fn World.is_sound(self) -> Bool { @stages.are_sound(@store) }
 spec fn holds_by(viewers: Map<Viewer, Watch>, id: ChunkId) -> Int {
   claim result >= 0
   claim (result > 0) == any _, watch in viewers { watch.holds(id) }
+  claim every _, watch in viewers { watch.holds_on(id) <= result }
 
   viewers.values().sum(watch => watch.holds_on(id))
 }

@@ -9,6 +9,10 @@ pub proof fn keeps_just_what_is_held<Tile: Owned, Thing: Owned>(
   id: ChunkId,
 ) {
   claim (world.store.get(id) is not none) == any _, watch in world.viewers { watch.holds(id) }
+
+  claim every _, watch in world.viewers {
+    if watch.holds(id) { watch.has_use_for(id) }
+  }
 }
 
 // What the limit counts is just what would be in memory if the viewer were the only one, and had
