@@ -3,7 +3,7 @@
 part need_proofs
 
 import ./geometry { Area, Point, edge }
-import ./plan { ChunkId, Plan, is_planned, is_within_edge }
+import ./plan { ChunkId, Plan, is_part_of, is_planned, is_within_edge }
 
 pub type ChunkLimit = Int where it >= 1
 

@@ -65,3 +65,47 @@ proof fn row_counts(plan: Plan, ids: [ChunkId], stage: Int, y: Int, end: Int) {
   last = ChunkId { stage, position: Point { x: end - 1, y } }
   prove ids.count(id => id == last) == Int(is_in(plan[stage], end - 1, y))
 }
+
+// A plan needs no more chunks than one that has all of them. Either may have more stages.
+pub proof fn a_part_needs_no_more(part: Plan, whole: Plan) {
+  require is_part_of(part, whole)
+
+  claim need_of(part) <= need_of(whole)
+
+  stages_need_no_more(part, whole, max(part.size, whole.size))
+}
+
+proof fn stages_need_no_more(part: Plan, whole: Plan, end: Int) {
+  require is_part_of(part, whole), end >= 0
+  decreases end
+
+  claim need_of(part[..min(end, part.size)]) <= need_of(whole[..min(end, whole.size)])
+
+  if end == 0 { return }
+  stages_need_no_more(part, whole, end - 1)
+  if end <= part.size { rows_need_no_more(part, whole, end - 1, edge) }
+}
+
+proof fn rows_need_no_more(part: Plan, whole: Plan, stage: Int, end: Int) {
+  require is_part_of(part, whole), 0 <= stage < part.size, -edge <= end <= edge
+  decreases end + edge
+
+  claim in_rows(part[stage], end) <= if stage < whole.size { in_rows(whole[stage], end) } else { 0 }
+
+  if end == -edge { return }
+  rows_need_no_more(part, whole, stage, end - 1)
+  row_needs_no_more(part, whole, stage, end - 1, edge)
+}
+
+proof fn row_needs_no_more(part: Plan, whole: Plan, stage: Int, y: Int, end: Int) {
+  require is_part_of(part, whole), 0 <= stage < part.size, -edge <= y < edge, -edge <= end <= edge
+  decreases end + edge
+
+  claim in_row(part[stage], y, end)
+    <= if stage < whole.size { in_row(whole[stage], y, end) } else { 0 }
+
+  if end == -edge { return }
+  row_needs_no_more(part, whole, stage, y, end - 1)
+  last = ChunkId { stage, position: Point { x: end - 1, y } }
+  prove if is_planned(part, last) { is_planned(whole, last) }
+}

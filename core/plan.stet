@@ -27,8 +27,23 @@ pub fn plan_for(stages: [Outline], inputs: [Input], area: Area) -> Plan? {
     suffices(plan, stages, inputs, area)
   }
 
+  // No plan that would do for the area is smaller, and it's only refused if none would do.
+  claim if reads_only_earlier(stages) {
+    every other: Plan {
+      if suffices(other, stages, inputs, area) { result is some(plan) and is_part_of(plan, other) }
+    }
+  }
+
   if not whole_world.covers(area) { return none }
   plan = plan_up_to_edge(stages, inputs, area)
+  prove every other: Plan {
+    if reads_only_earlier(stages) and suffices(other, stages, inputs, area) {
+      is_part_of(plan, other)
+    }
+  } by {
+    exact_is_least(plan, other, stages, inputs, area, 0)
+  }
+
   for index, blocks in plan {
     invariant every id: ChunkId {
       if id.stage < index and is_planned(plan, id) { is_inside_edge(stages, id) }
@@ -40,6 +55,16 @@ pub fn plan_for(stages: [Outline], inputs: [Input], area: Area) -> Plan? {
           is_inside_edge(stages, ChunkId { stage: index, position })
         }
       }
+
+      prove is_planned(plan, ChunkId {
+        stage: index,
+        position: Point { x: block.left, y: block.top },
+      })
+
+      prove is_planned(plan, ChunkId {
+        stage: index,
+        position: Point { x: block.right, y: block.bottom },
+      })
 
       if not whole_world.covers(ground_of(block, stages[index].chunk_size)) { return none }
     }
@@ -241,6 +266,8 @@ pub spec fn is_exact_up_to_edge(
 
 // Whether a plan has at least what a look at the area needs, and none of it is beyond the edge.
 pub spec fn suffices(plan: Plan, stages: [Outline], inputs: [Input], area: Area) -> Bool {
+  opaque
+
   whole_world.covers(area)
     and every id: ChunkId {
       if is_planned(plan, id) { is_inside_edge(stages, id) }
@@ -253,6 +280,12 @@ pub spec fn suffices(plan: Plan, stages: [Outline], inputs: [Input], area: Area)
         if is_planned(plan, reader) and is_made_from(stages, reader, id) { is_planned(plan, id) }
       }
     }
+}
+
+pub spec fn is_part_of(plan: Plan, other: Plan) -> Bool {
+  every id: ChunkId {
+    if is_planned(plan, id) { is_planned(other, id) }
+  }
 }
 
 spec fn is_inside_edge(stages: [Outline], id: ChunkId) -> Bool {
@@ -330,6 +363,43 @@ spec fn is_source(stages: [Outline], stage: Size, block: Area, id: ChunkId) -> B
   any position: Point {
     block.has(position) and is_made_from(stages, ChunkId { stage, position }, id)
   }
+}
+
+// This works back from the last stage, since a chunk is only planned for a later one's sake.
+proof fn exact_is_least(
+  plan: Plan,
+  other: Plan,
+  stages: [Outline],
+  inputs: [Input],
+  area: Area,
+  first: Int,
+) {
+  require reads_only_earlier(stages), 0 <= first <= stages.size
+  require is_exact_up_to_edge(plan, stages, inputs, area), suffices(other, stages, inputs, area)
+  decreases stages.size - first
+
+  claim every id: ChunkId {
+    if id.stage >= first and is_planned(plan, id) { is_planned(other, id) }
+  }
+
+  if first < stages.size { exact_is_least(plan, other, stages, inputs, area, first + 1) }
+}
+
+// What suffices for an area does for any part of it, even once more stages have been added.
+pub proof fn still_suffices(
+  plan: Plan,
+  stages: [Outline],
+  later: [Outline],
+  inputs: [Input],
+  area: Area,
+  part: Area,
+) {
+  require reads_only_earlier(stages), stages.size <= later.size
+  require every i in 0..stages.size { identical(stages[i], later[i]) }
+  require every input in inputs { input.stage < stages.size }
+  require suffices(plan, stages, inputs, area), area.covers(part)
+
+  claim suffices(plan, later, inputs, part)
 }
 
 // What's read around a whole block is just what's read around its chunks, one by one.

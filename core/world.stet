@@ -7,10 +7,10 @@ import ./features { Feature, Placed }
 import ./geometry { Area, ChunkSize, Distance, Point }
 import ./grid { Grid }
 import ./layers { FeatureLayer, Read, TileLayer }
-import ./need { ChunkLimit, need_counts_each_once, need_of, needs_more_than }
+import ./need { ChunkLimit, a_part_needs_no_more, need_counts_each_once, need_of, needs_more_than }
 import ./plan {
   ChunkId, Input, Plan, chunks_in, is_by_stage, is_exact, is_exact_up_to_edge, is_made_from,
-  is_planned, is_within_edge, plan_for, plan_up_to_edge,
+  is_planned, is_within_edge, plan_for, plan_up_to_edge, still_suffices, suffices,
 }
 import ./problem { LookError, Problem, SetupError }
 import ./settle { Overlap, beats }
@@ -67,6 +67,16 @@ pub type World<Tile: Owned, Thing: Owned> {
     every viewer, watch in old @viewers { identical(@viewers.get(viewer), watch) }
   }
 
+  // An area stays ready through any looks, and any new layers or viewers. These three calls claim
+  // that they leave the other viewers alone.
+  claim every pub method except [prepare, cancel_preparing, remove_viewer] {
+    every viewer: Viewer {
+      every area: Area {
+        if (old self).is_ready(viewer, area) { @is_ready(viewer, area) }
+      }
+    }
+  }
+
 // Stands for a player, a camera or anything else that looks at a world. A world with another seed
 // or name refuses it. It holds the whole name, since two names could share a hash.
 pub type Viewer { world_seed: u64, world_name: Text, number: Int }
@@ -110,6 +120,7 @@ pub fn World.add_tiles(
   spec before = @stages
   @stages.add_tiles(@seed, layer.name, chunk_size, generate, reads)
   proof if before.are_sound(@store) { before.stay_sound(@stages, @store) }
+  proof stay_ready(before, @stages, @viewers)
 }
 
 // Adds a layer of features, which may stick out of their own chunks by as much as the reach.
@@ -136,6 +147,7 @@ pub fn World.add_features(
   spec before = @stages
   @stages.add_features(@seed, layer.name, chunk_size, generate, reads, reach, overlap)
   proof if before.are_sound(@store) { before.stay_sound(@stages, @store) }
+  proof stay_ready(before, @stages, @viewers)
 }
 
 // Adds a viewer of some of the layers. It holds no chunks until it looks or prepares. It keeps one
@@ -213,8 +225,12 @@ pub fn World.look(edit self, viewer: Viewer, area: Area) -> View<Tile, Thing> fa
 
   claim if succeeds and (old self).is_sound() { result.allows_just(@viewers[viewer].reads) }
 
-  // Whether it fails doesn't depend on what's in memory. That a plan is only refused at the edge of
-  // the world is just tested.
+  // In an area that the viewer has ready, it succeeds and makes nothing.
+  claim if (old self).is_sound() and (old self).is_ready(viewer, area) {
+    succeeds and @chunks_made == old @chunks_made and Stages.make never called
+  }
+
+  // Whether it fails doesn't depend on what's in memory.
   claim (fails :unknown_viewer) == not (old @viewers).has(viewer)
   claim if (old @viewers).get(viewer) is some(before)
       and plan_for(@stages.outlines, before.inputs, area) returns planned {
@@ -241,6 +257,13 @@ pub fn World.look(edit self, viewer: Viewer, area: Area) -> View<Tile, Thing> fa
 
   edit watch = @viewers.get(viewer) else fail :unknown_viewer
   plan = plan_for(@stages.outlines, watch.inputs, area) else fail :beyond_edge
+  proof if (old self).is_ready(viewer, area) { a_part_needs_no_more(plan, watch.prepared) }
+  prove if (old self).is_ready(viewer, area) {
+    every id: ChunkId {
+      if is_planned(plan, id) { @store.get(id) is not none }
+    }
+  }
+
   nearby = if watch.margin == 0 {
     Plan()
   } else {
@@ -307,6 +330,14 @@ pub fn World.prepare(edit self, viewer: Viewer, area: Area, budget: Budget) -> I
     }
   }
 
+  // When none is missing the area is ready. If all of it was in memory, nothing is made.
+  claim if succeeds and result == 0 { @is_ready(viewer, area) }
+  claim if succeeds and every id: ChunkId {
+    if is_planned(@viewers[viewer].prepared, id) { (old @store).get(id) is not none }
+  } {
+    result == 0 and @chunks_made == old @chunks_made
+  }
+
   // It never goes over its budget, even if it fails, and it spends all of it unless none is
   // missing.
   claim Stages.make.calls.size <= budget
@@ -350,6 +381,7 @@ pub fn World.prepare(edit self, viewer: Viewer, area: Area, budget: Budget) -> I
   }
 
   prove has_sources_first(@stages, wanted, @store)
+  prove every id in wanted { is_planned(plan, id) }
   spec before = watch
   (held, missing) = hold_on_budget(@stages, wanted, budget, edit @store, edit @chunks_made)
   prove every id: ChunkId {
@@ -389,6 +421,7 @@ pub fn World.prepare(edit self, viewer: Viewer, area: Area, budget: Budget) -> I
     if is_planned(watch.prepared, id) { (@store.get(id) is none) == (filled.get(id) is none) }
   }
 
+  prove if not watch.missing.is_empty() { watch.missing.count_of(watch.missing[0]) > 0 }
   prove watch.is_tidy()
   watch.missing.size
 }
@@ -442,6 +475,7 @@ fn hold_on_budget<Tile: Owned, Thing: Owned>(
     }
   }
 
+  claim if every id in wanted { (old store).get(id) is not none } { chunks_made == old chunks_made }
   claim if succeeds and is_by_stage(wanted) { is_by_stage(result.1) }
   claim if succeeds and not result.1.is_empty() { chunks_made == old chunks_made + budget }
 
@@ -486,7 +520,7 @@ fn hold_in_order<Tile: Owned, Thing: Owned>(
   }
 
   claim if every id in needed { (old store).get(id) is not none } {
-    succeeds and chunks_made == old chunks_made
+    succeeds and chunks_made == old chunks_made and Stages.make never called
   }
 
   var made = 0
@@ -531,6 +565,13 @@ spec fn has_sources_first<Tile: Owned, Thing: Owned>(
 
 // This is true of a new world, and every method keeps it true.
 spec fn World.is_sound(self) -> Bool { @stages.are_sound(@store) }
+
+// Whether a viewer's prepared area lacks nothing, and has all that a look at this area would need.
+spec fn World.is_ready(self, viewer: Viewer, area: Area) -> Bool {
+  @viewers.get(viewer) is some(watch)
+    and watch.missing.is_empty()
+    and suffices(watch.prepared, @stages.outlines, watch.inputs, area)
+}
 
 // How many holds the viewers have on a chunk.
 spec fn holds_by(viewers: Map<Viewer, Watch>, id: ChunkId) -> Int {

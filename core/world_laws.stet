@@ -30,6 +30,67 @@ pub proof fn a_lone_viewer_loads_its_need<Tile: Owned, Thing: Owned>(
   need_counts_each_once(world.viewers[viewer].plan, world.store.ids())
 }
 
+// If an area is ready then so is any part of it, where `look` claims to succeed and make nothing.
+pub proof fn a_ready_area_has_ready_parts<Tile: Owned, Thing: Owned>(
+  world: World<Tile, Thing>,
+  viewer: Viewer,
+  area: Area,
+  part: Area,
+) {
+  require world.is_ready(viewer, area), area.covers(part)
+
+  claim world.is_ready(viewer, part)
+
+  watch = world.viewers[viewer]
+  still_suffices(
+    watch.prepared, world.stages.outlines, world.stages.outlines, watch.inputs, area, part,
+  )
+}
+
+// Asking again for an area that's ready succeeds, makes nothing and leaves it ready.
+pub fn a_ready_area_stays_ready<Tile: Owned, Thing: Owned>(
+  edit world: World<Tile, Thing>,
+  viewer: Viewer,
+  area: Area,
+  budget: Budget,
+) -> Int fails LookError {
+  proved require world.is_sound() and world.is_ready(viewer, area)
+
+  claim succeeds and result == 0 and world.is_ready(viewer, area)
+  claim world.chunks_made == old world.chunks_made
+
+  watch = world.viewers[viewer]
+  plan = plan_for(world.stages.outlines, watch.inputs, area) else fail LookError.beyond_edge
+  proof a_part_needs_no_more(plan, watch.prepared)
+  prove every id: ChunkId {
+    if is_planned(plan, id) {
+      world.store.get(id) is not none and world.stages.can_make(id)
+    }
+  }
+
+  world.prepare(viewer, area, budget)
+}
+
+// A new layer adds nothing to what the viewers that were there need.
+proof fn stay_ready<Tile: Owned, Thing: Owned>(
+  stages: Stages<Tile, Thing>,
+  later: Stages<Tile, Thing>,
+  viewers: Map<Viewer, Watch>,
+) {
+  require stages.is_start_of(later)
+  require every _, watch in viewers { stages.declares(watch.inputs, watch.reads) }
+
+  claim every _, watch in viewers {
+    every area: Area {
+      if suffices(watch.prepared, stages.outlines, watch.inputs, area) {
+        suffices(watch.prepared, later.outlines, watch.inputs, area)
+      }
+    }
+  } by {
+    still_suffices(watch.prepared, stages.outlines, later.outlines, watch.inputs, area, area)
+  }
+}
+
 // A viewer never changes a world of another seed or name. The two worlds may have had any history,
 // so this covers a viewer that's used long after it was added, or after it was removed.
 pub fn strangers_are_refused<Tile: Owned, Thing: Owned>(
