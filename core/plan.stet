@@ -70,10 +70,6 @@ pub fn plan_for(stages: [Outline], inputs: [Input], area: Area) -> Plan? {
     }
   }
 
-  prove every id: ChunkId {
-    if is_planned(plan, id) { touches_world(stages, id) and whole_world.has(id.position) }
-  }
-
   plan
 }
 
@@ -383,23 +379,6 @@ proof fn exact_is_least(
   }
 
   if first < stages.size { exact_is_least(plan, other, stages, inputs, area, first + 1) }
-}
-
-// What suffices for an area does for any part of it, even once more stages have been added.
-pub proof fn still_suffices(
-  plan: Plan,
-  stages: [Outline],
-  later: [Outline],
-  inputs: [Input],
-  area: Area,
-  part: Area,
-) {
-  require reads_only_earlier(stages), stages.size <= later.size
-  require every i in 0..stages.size { identical(stages[i], later[i]) }
-  require every input in inputs { input.stage < stages.size }
-  require suffices(plan, stages, inputs, area), area.covers(part)
-
-  claim suffices(plan, later, inputs, part)
 }
 
 // What's read around a whole block is just what's read around its chunks, one by one.

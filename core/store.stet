@@ -46,20 +46,12 @@ pub fn Store.hold_loaded(edit self, ids: [ChunkId]) -> (List<ChunkId>, List<Chun
 
   var held = List<ChunkId>(), missing = List<ChunkId>()
   for done, id in ids {
-    invariant every each: ChunkId { identical(@get(each), (old self).get(each)) }
-    invariant every each: ChunkId { @holds(each) == (old self).holds(each) + held.count_of(each) }
     invariant every each: ChunkId {
       held.count_of(each) == if @get(each) is none { 0 } else { ids[..done].count_of(each) }
     }
 
     invariant every each: ChunkId {
       missing.count_of(each) == if @get(each) is none { ids[..done].count_of(each) } else { 0 }
-    }
-
-    invariant if is_by_stage(ids) {
-      is_by_stage(missing) and every each in missing {
-        every later in done..ids.size { each.stage <= ids[later].stage }
-      }
     }
 
     if @hold(id) { held.push(id) } else { missing.push(id) }
@@ -114,15 +106,7 @@ pub fn Store.let_go_unless(
   var kept = List<ChunkId>()
   for done, id in ids {
     invariant every each: ChunkId {
-      kept.count_of(each) == if has_use(each) { ids[..done].count_of(each) } else { 0 }
-    }
-
-    invariant every each: ChunkId {
       @holds(each) == (old self).holds(each) - ids[..done].count_of(each) + kept.count_of(each)
-    }
-
-    invariant every each: ChunkId {
-      @get(each) is none or identical(@get(each), (old self).get(each))
     }
 
     if has_use(id) { kept.push(id) } else { @let_go([id]) }

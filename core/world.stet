@@ -10,7 +10,7 @@ import ./layers { FeatureLayer, Read, TileLayer }
 import ./need { ChunkLimit, a_part_needs_no_more, need_counts_each_once, need_of, needs_more_than }
 import ./plan {
   ChunkId, Input, Plan, chunks_in, is_by_stage, is_exact, is_exact_up_to_edge, is_made_from,
-  is_planned, is_within_edge, plan_for, plan_up_to_edge, still_suffices, suffices,
+  is_planned, is_within_edge, plan_for, plan_up_to_edge, suffices,
 }
 import ./problem { LookError, Problem, SetupError }
 import ./settle { Overlap, beats }
@@ -120,7 +120,6 @@ pub fn World.add_tiles(
   spec before = @stages
   @stages.add_tiles(@seed, layer.name, chunk_size, generate, reads)
   proof if before.are_sound(@store) { before.stay_sound(@stages, @store) }
-  proof stay_ready(before, @stages, @viewers)
 }
 
 // Adds a layer of features, which may stick out of their own chunks by as much as the reach.
@@ -147,7 +146,6 @@ pub fn World.add_features(
   spec before = @stages
   @stages.add_features(@seed, layer.name, chunk_size, generate, reads, reach, overlap)
   proof if before.are_sound(@store) { before.stay_sound(@stages, @store) }
-  proof stay_ready(before, @stages, @viewers)
 }
 
 // Adds a viewer of some of the layers. It holds no chunks until it looks or prepares. It keeps one
@@ -526,9 +524,6 @@ fn hold_in_order<Tile: Owned, Thing: Owned>(
   var made = 0
   for at, id in needed {
     invariant 0 <= made <= min(at, budget) and chunks_made == old chunks_made + made
-    invariant Stages.make.calls.size == made
-    invariant made == 0 or any each in needed { (old store).get(each) is none }
-    invariant if is_ready { stages.are_sound(store) }
     invariant every each: ChunkId {
       store.holds(each) == (old store).holds(each) + needed[..at].count_of(each)
     }

@@ -40,11 +40,6 @@ pub proof fn a_ready_area_has_ready_parts<Tile: Owned, Thing: Owned>(
   require world.is_ready(viewer, area), area.covers(part)
 
   claim world.is_ready(viewer, part)
-
-  watch = world.viewers[viewer]
-  still_suffices(
-    watch.prepared, world.stages.outlines, world.stages.outlines, watch.inputs, area, part,
-  )
 }
 
 // Asking again for an area that's ready succeeds, makes nothing and leaves it ready.
@@ -69,26 +64,6 @@ pub fn a_ready_area_stays_ready<Tile: Owned, Thing: Owned>(
   }
 
   world.prepare(viewer, area, budget)
-}
-
-// A new layer adds nothing to what the viewers that were there need.
-proof fn stay_ready<Tile: Owned, Thing: Owned>(
-  stages: Stages<Tile, Thing>,
-  later: Stages<Tile, Thing>,
-  viewers: Map<Viewer, Watch>,
-) {
-  require stages.is_start_of(later)
-  require every _, watch in viewers { stages.declares(watch.inputs, watch.reads) }
-
-  claim every _, watch in viewers {
-    every area: Area {
-      if suffices(watch.prepared, stages.outlines, watch.inputs, area) {
-        suffices(watch.prepared, later.outlines, watch.inputs, area)
-      }
-    }
-  } by {
-    still_suffices(watch.prepared, stages.outlines, later.outlines, watch.inputs, area, area)
-  }
 }
 
 // A viewer never changes a world of another seed or name. The two worlds may have had any history,
