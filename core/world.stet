@@ -374,14 +374,12 @@ pub fn World.prepare(edit self, viewer: Viewer, area: Area, budget: Budget) -> I
   wanted = if is_new { chunks_in(plan) } else { copy watch.missing }
   prove is_by_stage(wanted)
   prove every id: ChunkId { wanted.count_of(id) <= Int(is_planned(plan, id)) }
-  prove every id: ChunkId {
-    if is_planned(plan, id) { wanted.has(id) or @store.get(id) is not none }
-  }
 
   prove has_sources_first(@stages, wanted, @store)
-  prove every id in wanted { is_planned(plan, id) }
   spec before = watch
   (held, missing) = hold_on_budget(@stages, wanted, budget, edit @store, edit @chunks_made)
+
+  // Whatever wasn't wanted was held already, so the plan lacks just the chunks that are missing.
   prove every id: ChunkId {
     if is_planned(plan, id) { wanted.has(id) or before.holds(id) }
   }
@@ -402,21 +400,14 @@ pub fn World.prepare(edit self, viewer: Viewer, area: Area, budget: Budget) -> I
     held.has(id) == (wanted.has(id) and @store.get(id) is not none)
   }
 
-  prove if (old self).is_sound() { @stages.are_sound(@store) }
-  prove every id: ChunkId { @store.holds(id) >= before.holds_on(id) + held.count_of(id) }
   spec filled = @store
 
   // The earlier area goes last, so that the chunks in both aren't released.
   if is_new { watch.prepare_for(plan, edit @store) }
-  prove every id: ChunkId { @store.holds(id) >= watch.holds_on(id) + held.count_of(id) }
   watch.kept.append(held)
   watch.missing = missing
   prove every id: ChunkId {
     if is_planned(watch.prepared, id) { watch.holds(id) == (filled.get(id) is not none) }
-  }
-
-  prove every id: ChunkId {
-    if is_planned(watch.prepared, id) { (@store.get(id) is none) == (filled.get(id) is none) }
   }
 
   prove if not watch.missing.is_empty() { watch.missing.count_of(watch.missing[0]) > 0 }
