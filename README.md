@@ -2,7 +2,7 @@
 A package that generates endless worlds chunk by chunk, in layers, so that the order of exploration
 never changes the result. You declare each layer with a chunk size, a generating function, and how
 far that reads into earlier layers. strata runs the chunks that an area needs, gives each a stable
-seed, settles overlapping features by priority, and releases the chunks that no viewer still needs.
+seed, settles overlapping features by priority, and releases the chunks that no viewer still holds.
 
 Add it to your program with `stet add path/to/this/folder worlds/strata`.
 
@@ -44,6 +44,49 @@ demo/ prints a countryside with terrain, villages and roads. Build it with
 `stet build demo/main.stet -o tmp/demo`, and run `tmp/demo`, or `tmp/demo 7 -500 90` to choose the
 seed and the top left corner.
 
+## Streaming a world smoothly
+A look makes all of its missing chunks at once, which can stall a frame. So prepare a larger area a few
+chunks at a time, and give the viewer a margin, to keep what's just behind it. Try this `main` in the
+example above:
+
+```stet
+fn main() {
+  var world = World<Int, Text>.new(42)
+  world.add_tiles(heights, 32, make_heights)
+  world.add_features(towns, 16, make_towns, reads: [heights.within(5)], reach: 5)
+  player = world.add_viewer([towns.within(0)], margin: 32)
+
+  loop {  // The loading screen.
+    missing = world.prepare(player, Area(0, 0, 24, 24).grown(16), budget: 40)
+    if missing == 0 { break }
+    Console.print("{missing} chunks to go")
+  }
+
+  for x in 0..=1000 {  // One frame for each step.
+    screen = Area(x, 0, 24, 24)
+    _ = world.prepare(player, screen.grown(16), budget: 4)
+    view = world.look(player, screen)
+    if x % 500 == 0 { Console.print("{view.features(towns, screen).size} towns at {x}") }
+  }
+}
+```
+
+- **The budget** is the most chunks that one call may make. Divide the time that a frame can spare by
+  the time of your slowest chunk. To keep up, it has to cover the chunks that crossing a seam brings in,
+  in the frames that it takes to get from the prepared area's side to the screen's. The demo's
+  countryside brings in up to 207 at once, so at a tile a frame, 16 tiles ahead and a budget of 16 are
+  enough. If preparing falls behind, the look makes the rest, and shows the same.
+- **The margin** is in tiles from where the viewer last looked. Make it how far ahead you prepare, plus
+  how far a player may turn back with nothing being made again. A wider one holds more memory, and the
+  limit doesn't bound that. It makes no chunk, takes none from other viewers, and doesn't widen what a
+  view may read.
+- **A viewer has one prepared area at most.** It lasts, through any looks, until it's replaced or
+  cancelled, or the viewer is removed. Preparing doesn't move the viewer, and can come before its first
+  look.
+- **Asking again for an area that's ready** costs less than repeating a look. Until then, each call
+  checks all the chunks that are still missing. A call that needs other chunks than the last one checks
+  all that the viewer holds. With 100,000 chunks those checks take 1 to 5 ms.
+
 ## The calls
 | Call | What it does |
 |-|-|
@@ -51,9 +94,11 @@ seed and the top left corner.
 | `world.add_tiles(layer, chunk_size, generate, reads)` | Adds a layer with a tile at each point. Its generator returns a `Grid` of exactly its chunk. |
 | `world.add_features(layer, chunk_size, generate, reads, reach, overlap)` | Adds a layer of features, which may stick out of their chunks by `reach`. |
 | `layer.within(distance)` | Declares a read, up to this far beyond each side of a chunk or a viewer's area. |
-| `world.add_viewer(reads)` | Adds a viewer of some layers. |
+| `world.add_viewer(reads, margin)` | Adds a viewer of some layers. It keeps a chunk that it holds while a look at its area, grown by the margin, would need it. The margin is 0 by default. |
 | `world.look(viewer, area)` | Moves the viewer, makes and releases chunks, and returns a `View`. If it fails, the viewer stays where it was. |
-| `world.remove_viewer(viewer)` | Releases the chunks that only this viewer needed. |
+| `world.prepare(viewer, area, budget)` | Holds the chunks in memory that a look there would need, makes up to `budget` of the rest, and returns how many are still missing. If it fails, the viewer keeps its earlier prepared area. |
+| `world.cancel_preparing(viewer)` | Forgets the viewer's prepared area, if it has one. |
+| `world.remove_viewer(viewer)` | Releases the chunks that only this viewer held. |
 | `view.tile(layer, point)`, `view.tiles(layer, area)` | Return a tile, or an area's tiles as one `Grid`. |
 | `view.features(layer, area)` | Returns each surviving feature that overlaps the area, whole, with the strongest first. Each has a stable `id` and `seed`. |
 | `chunk.seed`, `chunk.seed_at(point)` | A seed for the chunk, and one for any point, on which all of the layer's chunks agree. |
@@ -80,18 +125,21 @@ seed and the top left corner.
 - **Size.** The world extends 2^61 tiles from the origin each way, and a look that needs more fails.
 - **A look that needs more chunks than `chunk_limit`** fails at once as `:too_large`. It runs no
   generator and changes nothing. Its need is what `chunks_loaded()` would be afterwards if its viewer
-  were the only one, so chunks count even if they're in memory, and several viewers together can hold
-  more than the limit. The limit counts chunks and not bytes, so one vast chunk can still exhaust
-  memory.
+  were the only one, with no margin and nothing prepared. So chunks count even if they're in memory, and
+  a world can hold more than the limit. The limit counts chunks and not bytes, so one vast chunk can
+  still exhaust memory.
 - **Where several errors apply,** `:unknown_viewer` comes first, then `:beyond_edge`, then
   `:too_large`, then `:chunk_failed`.
+- **Preparing has the errors of a look at that area.** The limit is on the area's whole need, whatever
+  the budget. A chunk that can't be made fails the call whose budget reaches it.
 
 ## What's proved, and what's tested
 Proved, for any stack of layers and after any series of calls:
 - **History doesn't matter.** Two worlds with the same seed, and the same layers in the same order,
-  give the same view of an area, whatever each has visited or released. One may have more layers after
-  those. Apart from `:beyond_edge`, a look fails exactly when its viewer is unknown, it needs more
-  chunks than its world's limit, or it needs a chunk that could never be made.
+  give the same view of an area, whatever each has visited, prepared or released, and whatever the
+  margins. One may have more layers after those. Apart from `:beyond_edge`, which depends only on the
+  layers, the reads and the area, a look fails exactly when its viewer is unknown, it needs more chunks
+  than its world's limit, or it needs a chunk that could never be made.
 - **A tile** is the one that the generator made for the one chunk that has its point.
 - **A feature belongs to one chunk.** A chunk accepts its proposals exactly when each is anchored in
   it and within reach, and keeps them as they were given. `view.features` returns just the layer's
@@ -102,30 +150,42 @@ Proved, for any stack of layers and after any series of calls:
   Under no rule does a lower priority win.
 - **A read succeeds exactly when it's within a declared distance,** for generators and viewers alike.
 - **A chunk's seeds** depend only on the world's seed, its layer's name and its position.
-- **The chunks that a world keeps** are exactly those that some viewer can read from where it last
-  looked, and all that those are made from. A look that fails leaves the viewers and that set as they
-  were. A `View` that you keep holds on to its own chunks as well.
+- **The chunks that a world keeps** are exactly those that some viewer holds. A look takes hold of the
+  chunks that it can read and all that those are made from, and preparing takes hold of those of its
+  area's that are in memory or get made. A viewer keeps each just as long as its look, its margin or its
+  prepared area has a use for it. A call that fails leaves the viewers and that set as they were. A
+  `View` that you keep holds on to its own chunks as well.
+- **Preparing never makes more chunks than its budget,** even if it fails, and spends all of it unless
+  none is missing. It returns the number of the area's chunks that aren't in memory. It's refused as
+  unknown, beyond the edge or too large exactly when a look would be, and otherwise only fails if the
+  area needs a chunk that could never be made.
+- **Once none is missing, the viewer's looks within that area succeed and make no chunk,** until it
+  prepares another area, cancels or is removed.
 - **A viewer from a world with another seed or name** is refused, and leaves this world just as it
   was. The viewers of two such worlds are never equal.
 - **A look is refused as too large exactly when it needs more chunks than the limit,** unless its viewer
   is unknown or it's beyond the edge. What was visited, and what other viewers hold, make no
-  difference. The need is the number of chunks that would be loaded if its viewer were the only one.
-  A refusal runs no generator and leaves the world just as it was. Counting the chunks in a look's
-  plan always ends, never overflows and allocates nothing. That making the plan doesn't overflow is
-  only tested.
+  difference. The need is the number of chunks that would be loaded if its viewer were the only one,
+  with no margin and nothing prepared. A refusal runs no generator and leaves the world just as it was.
+  Counting the chunks in a look's plan always ends, never overflows and allocates nothing. That making
+  the plan doesn't overflow is only tested.
 
 Where the proofs stop:
 - They're about calls that return or fail. Apart from that counting, they don't rule out a panic, such
   as an overflow. They say nothing of time.
+- Where a margin passes the edge, they leave out what chunks that lie wholly past it would read. That
+  this changes nothing is only tested.
 - They're checked at the tile and feature types of this package's own code and its demo, and not at
   yours. Your release doesn't prove them again.
 - core/world_laws.stet has the rules that compare calls, and the others are claims in core/world.stet,
-  core/stages.stet, core/need.stet and core/view.stet.
+  core/watch.stet, core/plan.stet, core/stages.stet, core/need.stet and core/view.stet.
 
 Only tested:
 - Seeds differ between worlds, layers and chunks. Chunks' seeds, features' seeds and the winners of
   ties match recorded values, and a tie favors neither side.
 - A look that fails reports the same chunk whatever was loaded before, and says what went wrong.
+- Preparing fails just when its budget reaches a bad chunk, and reports the one that a look would.
+- A margin never overflows, even at 2^60 and past the edge, and a vast one isn't slow in itself.
 - A look is only refused as `:beyond_edge` at the edge, and nothing overflows there or at the largest
   sizes. A layer or a viewer is only refused for a bad name or a bad read.
 - A copy of a world accepts the viewers that it had, and an importer can key a Map by viewers.
@@ -136,8 +196,9 @@ Only tested:
 - No chunk is made again while it's in memory, and the two counts of chunks are right.
 
 The tests also compare generated stacks of layers with a plain model and with a new world, while
-several viewers move about, generators fail, looks are too large and layers are added.
+several viewers move about and prepare, with and without margins, generators fail, looks are too large
+and layers are added.
 
-Checked at run time, with a panic: a chunk size (1 to 2^60) or a distance (0 to 2^60) out of range, a
-`chunk_limit` below 1, an empty `Area` or one that overflows an Int, and `grid.at` of a point outside
-the grid.
+Checked at run time, with a panic: a chunk size (1 to 2^60), or a distance or a margin (0 to 2^60), out
+of range, a `chunk_limit` below 1, a budget below 0, an empty `Area` or one that overflows an Int, and
+`grid.at` of a point outside the grid.

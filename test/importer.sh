@@ -1,6 +1,6 @@
 #!/bin/sh
-# Releases the README's example as a program of its own, which has added this package. Then checks
-# that such a program can compare viewers and key a Map by them.
+# Releases the README's two examples as a program of its own, which has added this package. Then
+# checks that such a program can compare viewers and key a Map by them.
 set -eu
 
 package=$PWD
@@ -11,20 +11,40 @@ stet new app tool empty > /dev/null
 cd app
 stet add "$package" worlds/strata > /dev/null
 rm -f src/main.tests
-sed -n '/^```stet$/,/^```$/p' "$package/README.md" | grep -v '^```' > src/main.stet
-stet release > ../release.txt 2>&1 || { cat ../release.txt; exit 1; }
 
-# Otherwise a search that's too hard at a user's own types could block their release.
-if grep '^Proved' ../release.txt; then
-  echo "an importer had to prove the package's claims again"
-  exit 1
-fi
+# Prints the README's first or second block of code.
+example() {
+  awk -v wanted="$1" '/^```/ { fences++; next } fences == 2 * wanted - 1' "$package/README.md"
+}
 
+release() {
+  stet release > ../release.txt 2>&1 || { cat ../release.txt; exit 1; }
+
+  # Otherwise a search that's too hard at a user's own types could block their release.
+  if grep '^Proved' ../release.txt; then
+    echo "an importer had to prove the package's claims again"
+    exit 1
+  fi
+}
+
+example 1 > src/main.stet
+release
 out/main > ../towns.txt
 diff - ../towns.txt << 'END'
 Town 17 at (6, 20), Town 55 at (17, 17), Town 78 at (16, 6)
 Town 17 at (1000020, -4), Town 26 at (1000006, 17), Town 32 at (1000026, 22), Town 21 at (1000009, 2)
 Town 17 at (6, 20), Town 55 at (17, 17), Town 78 at (16, 6)
+END
+
+{ example 1 | sed '/^fn main/,$d'; example 2; } > src/main.stet
+release
+out/main > ../frames.txt
+diff - ../frames.txt << 'END'
+59 chunks to go
+19 chunks to go
+3 towns at 0
+2 towns at 500
+3 towns at 1000
 END
 
 cat > src/main.stet << 'END'

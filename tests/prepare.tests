@@ -44,6 +44,26 @@ test "README.md's towns are the same when they're prepared seven chunks at a tim
   expect counts(world) == (50, 50)
 }
 
+test "the budget in README.md's game loop keeps up, and its margin allows turning back" {
+  var world = readme_world(100_000)
+  player = world.add_viewer([towns.within(0)], margin: 32)
+  while world.prepare(player, Area(0, 0, 24, 24).grown(16), 40) > 0 {}
+  for x in 0..=200 {
+    _ = world.prepare(player, Area(x, 0, 24, 24).grown(16), 4)
+    made = world.chunks_made
+    _ = world.look(player, Area(x, 0, 24, 24))
+    expect world.chunks_made == made
+  }
+
+  made = world.chunks_made
+  for x in reverse 184..200 {
+    _ = world.prepare(player, Area(x, 0, 24, 24).grown(16), 4)
+    _ = world.look(player, Area(x, 0, 24, 24))
+  }
+
+  expect world.chunks_made == made
+}
+
 test "the limit is on the area's whole need, whatever the budget" {
   var world = readme_world(49)
   viewer = world.add_viewer([towns.within(0)])
