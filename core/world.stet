@@ -376,6 +376,7 @@ pub fn World.prepare(edit self, viewer: Viewer, area: Area, budget: Budget) -> I
   prove every id: ChunkId { wanted.count_of(id) <= Int(is_planned(plan, id)) }
 
   prove has_sources_first(@stages, wanted, @store)
+  prove every id in wanted { is_planned(plan, id) }
   spec before = watch
   (held, missing) = hold_on_budget(@stages, wanted, budget, edit @store, edit @chunks_made)
 
@@ -396,16 +397,18 @@ pub fn World.prepare(edit self, viewer: Viewer, area: Area, budget: Budget) -> I
     missing.count_of(id) == Int(is_planned(plan, id) and @store.get(id) is none)
   }
 
-  prove every id: ChunkId {
-    held.has(id) == (wanted.has(id) and @store.get(id) is not none)
-  }
-
   spec filled = @store
 
   // The earlier area goes last, so that the chunks in both aren't released.
   if is_new { watch.prepare_for(plan, edit @store) }
   watch.kept.append(held)
   watch.missing = missing
+
+  // The store's holds changed just as the viewer's did.
+  prove every id: ChunkId {
+    @store.holds(id) - watch.holds_on(id) == (old @store).holds(id) - before.holds_on(id)
+  }
+
   prove every id: ChunkId {
     if is_planned(watch.prepared, id) { watch.holds(id) == (filled.get(id) is not none) }
   }
@@ -449,8 +452,12 @@ fn hold_on_budget<Tile: Owned, Thing: Owned>(
   edit store: Store<Content<Tile, Thing>>,
   edit chunks_made: Int,
 ) -> (List<ChunkId>, List<ChunkId>) fails LookError {
-  claim if stages.are_sound(old store) and has_sources_first(stages, wanted, old store) {
-    stages.are_sound(store)
+  spec is_ready = stages.are_sound(old store) and has_sources_first(stages, wanted, old store)
+
+  claim if is_ready { stages.are_sound(store) }
+  claim if fails { fails :chunk_failed(_, _, _) }
+  claim if is_ready and fails {
+    any id in wanted { not stages.can_make(id) }
   }
 
   claim every id: ChunkId {
@@ -461,11 +468,13 @@ fn hold_on_budget<Tile: Owned, Thing: Owned>(
     every id: ChunkId {
       result.0.count_of(id) == (if store.get(id) is none { 0 } else { wanted.count_of(id) })
         and result.1.count_of(id) == (if store.get(id) is none { wanted.count_of(id) } else { 0 })
+        and result.0.has(id) == (wanted.has(id) and store.get(id) is not none)
     }
   }
 
   claim if every id in wanted { (old store).get(id) is not none } { chunks_made == old chunks_made }
   claim if succeeds and is_by_stage(wanted) { is_by_stage(result.1) }
+  claim 0 <= chunks_made - old chunks_made <= budget
   claim if succeeds and not result.1.is_empty() { chunks_made == old chunks_made + budget }
 
   reached = hold_in_order(stages, wanted, budget, edit store, edit chunks_made)
