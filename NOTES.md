@@ -1,7 +1,11 @@
 # Notes
 
 ## Open questions about the spec
-None.
+- **What should `view.nearest` do when the view doesn't go far enough to tell?** The ticket doesn't say.
+  The view may have no feature, or a nearer one than its best may lie just past the declared distance.
+  Returning its best would break rule 12, and searching further would break rule 4 or 13. So it fails as
+  `:beyond_distance`, and a caller that expects empty ground catches that. Returning none would be
+  easier to handle, but a generator's answers would then change at its seams with no error.
 
 ## Rules that must always hold
 1. An area is the same whatever was visited or released before it.
@@ -19,6 +23,9 @@ None.
 10. Preparing never makes more chunks than its budget. Once it says that none is missing, and while
     that area stays prepared, the viewer's looks within it succeed and make no chunk.
 11. Preparing and margins never change what any look shows, or whether it fails.
+12. No surviving feature of the layer, inside the view or outside it, is nearer to a point than the one
+    that's returned as its nearest, and none that's as near is stronger.
+13. Asking for the nearest feature makes no chunk, and changes nothing.
 
 ## Other rules
 - Worlds have two dimensions, with whole-number coordinates and square chunks.
@@ -42,3 +49,5 @@ None.
 - Areas include all four bounds. Features that lie side by side, with no tile in common, don't overlap.
 - A feature's anchor needn't be inside its area. Reach and distances are measured from the chunk's sides.
 - A layer that settles overlaps counts its proposals and its survivors as separate chunks.
+- When the nearest feature is too far to tell, the error names the smallest square around the point that
+  the view may not read. So it gives away nothing about the ground beyond the declared distance.
