@@ -1,15 +1,16 @@
 // One chunk's features, arranged so that a search passes over most of those that it doesn't want.
 
-import ./features { Placed, has_distinct_ids, has_no_repeats }
-import ./geometry { Area }
+import ./features { Nearest, Placed, has_distinct_ids, has_no_repeats, is_better, outranks }
+import ./geometry { Area, Point }
 
 // Neighbors are mostly close together in the list, and a run of them ends at each feature. The runs
 // nest as a binary tree does, so a search that goes backward can skip a long one in a single step.
 pub type FeatureSet<Thing: Owned> { pub readonly all: List<Frozen<Placed<Thing>>>, runs: List<Run> }
   claim @runs.size == @all.size and are_runs_of(@runs, @all)
 
-// No feature of a run goes outside its bounds, or above its top priority.
-type Run { start: Size, bounds: Area, top_priority: Int }
+// No feature of a run goes outside its bounds, or above its top priority, or outranks the one at
+// the index of its strongest.
+type Run { start: Size, bounds: Area, top_priority: Int, strongest: Size }
 
 pub fn FeatureSet.new(take features: List<Frozen<Placed<Thing>>>) -> FeatureSet<Thing> {
   claim is_permutation(result.all, old features)
@@ -21,13 +22,13 @@ pub fn FeatureSet.new(take features: List<Frozen<Placed<Thing>>>) -> FeatureSet<
   for at, feature in features {
     invariant runs.size == at and are_runs_of(runs, features)
 
-    var run = Run { start: at, bounds: feature.area, top_priority: feature.priority }
+    var run = Run { start: at, bounds: feature.area, top_priority: feature.priority, strongest: at }
 
     // A run takes in the two before it if they're equally long.
     if runs.last() is some(second)
         and runs[..second.start].last() is some(first)
         and second.start - first.start == at - second.start {
-      run = first.joined(second).joined(run)
+      run = first.joined(second, features).joined(run, features)
     }
 
     runs.push(run)
@@ -36,7 +37,8 @@ pub fn FeatureSet.new(take features: List<Frozen<Placed<Thing>>>) -> FeatureSet<
   FeatureSet { all: features, runs }
 }
 
-fn Run.joined(self, next: Run) -> Run {
+fn Run.joined<Thing: Owned>(self, next: Run, features: [Frozen<Placed<Thing>>]) -> Run {
+  is_next_stronger = outranks(features[next.strongest], features[@strongest])
   Run {
     start: @start,
     bounds: Area {
@@ -46,6 +48,7 @@ fn Run.joined(self, next: Run) -> Run {
       bottom: max(@bounds.bottom, next.bounds.bottom),
     },
     top_priority: max(@top_priority, next.top_priority),
+    strongest: if is_next_stronger { next.strongest } else { @strongest },
   }
 }
 
@@ -138,6 +141,55 @@ fn FeatureSet.find_last(self, area: Area, min_priority: Int, before: Size) -> Si
   }
 
   none
+}
+
+// Returns the best of the features within a radius of a point, and the best that was found before.
+pub fn FeatureSet.nearest(
+  self,
+  point: Point,
+  radius: Int,
+  take earlier: Nearest<Thing>?,
+) -> Nearest<Thing>? {
+  var best = earlier, end = @all.size
+  while end > 0 {
+    best = @nearest_in_run(end - 1, point, radius, best)
+    end = @runs[end - 1].start
+  }
+
+  best
+}
+
+// Does the same for the run that ends at an index.
+fn FeatureSet.nearest_in_run(
+  self,
+  last: Size,
+  point: Point,
+  radius: Int,
+  take earlier: Nearest<Thing>?,
+) -> Nearest<Thing>? {
+  if not improves(@best_case(last, point), radius, earlier) { return earlier }
+  own = Nearest { feature: @all[last].value, distance: @all[last].area.distance_to(point) }
+  var best = if improves(own, radius, earlier) { own } else { earlier }
+  if @runs[last].start == last { return best }
+
+  // The more promising of the two inner runs goes first, so that the other can usually be skipped.
+  var first = @runs[last - 1].start - 1, second = last - 1
+  if is_better(@best_case(second, point), @best_case(first, point)) {
+    swap(edit first, edit second)
+  }
+
+  best = @nearest_in_run(first, point, radius, best)
+  @nearest_in_run(second, point, radius, best)
+}
+
+// No feature of a run is a better answer than its strongest would be if it filled the run's bounds.
+fn FeatureSet.best_case(self, last: Size, point: Point) -> Nearest<Thing> {
+  run = @runs[last]
+  Nearest { feature: @all[run.strongest].value, distance: run.bounds.distance_to(point) }
+}
+
+fn improves<Thing: Owned>(candidate: Nearest<Thing>, radius: Int, best: Nearest<Thing>?) -> Bool {
+  if best is some(found) { is_better(candidate, found) } else { candidate.distance <= radius }
 }
 
 spec fn is_wanted<Thing: Owned>(feature: Placed<Thing>, area: Area, min_priority: Int) -> Bool {

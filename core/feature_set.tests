@@ -1,5 +1,4 @@
 import ./features { FeatureId }
-import ./geometry { Point }
 
 type Small = Int where -8 <= it <= 8
 
@@ -28,4 +27,30 @@ test "a search finds just what a scan of every feature does" (
     expect set.any_rival(target, rival => rival.id == feature.id)
       == (touching.has(feature) and feature.priority >= target.priority)
   }
+}
+
+type Radius = Int where 0 <= it <= 20
+
+// The features are split between two sets, as they would be between chunks.
+test "the nearest is the one that a scan of every feature finds" (
+  samples: List<Sample>,
+  x: Small,
+  y: Small,
+  radius: Radius,
+) {
+  point = Point { x: 2 * x, y: 2 * y }
+  features = List.filled_by(samples.size, index => samples[index].placed(index))
+  shared = features.map(feature => Frozen.of(feature))
+  split = each(0, shared.size / 2)
+  (one, other) = (FeatureSet.new(copy shared[..split]), FeatureSet.new(copy shared[split..]))
+  found = other.nearest(point, radius, one.nearest(point, radius, none))
+
+  // The seeds are all alike, so the higher index wins a tie.
+  expected = features
+    .map(feature => (feature.area.distance_to(point), -feature.priority, -feature.id.index))
+    .filter(key => key.0 <= radius)
+    .min_by(key => key)
+
+  expect found.map(best => (best.distance, -best.feature.priority, -best.feature.id.index))
+    == expected
 }

@@ -23,6 +23,14 @@ pub data Placed<Thing: Owned> {
   thing: Thing,
 }
 
+// The feature that's nearest to a point, and how many steps away the nearest tile of its area is.
+pub data Nearest<Thing: Owned> { feature: read Placed<Thing>, distance: Int }
+
+// Whether a is nearer than b, or as near and stronger.
+pub fn is_better<Thing: Owned>(a: Nearest<Thing>, b: Nearest<Thing>) -> Bool {
+  a.distance < b.distance or (a.distance == b.distance and outranks(a.feature, b.feature))
+}
+
 // Whether a is the stronger of two features of a layer.
 pub fn outranks<Thing: Owned>(a: Placed<Thing>, b: Placed<Thing>) -> Bool { rank(a) > rank(b) }
 

@@ -72,6 +72,12 @@ pub fn Area.overlaps(self, other: Area) -> Bool {
   @left <= other.right and other.left <= @right and @top <= other.bottom and other.top <= @bottom
 }
 
+// Returns how many steps it is from a point to the area's nearest tile. A diagonal step counts as
+// one.
+internal fn Area.distance_to(self, point: Point) -> Int {
+  max(max(max(@left - point.x, point.x - @right), max(@top - point.y, point.y - @bottom)), 0)
+}
+
 // Returns the tiles that are in both areas, if there are any.
 internal fn Area.shared_with(self, other: Area) -> Area? {
   claim every point: Point {

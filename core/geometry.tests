@@ -28,3 +28,12 @@ test "points are visited row by row" {
   Area(-1, 7, 2, 2).each(point => visited.push((point.x, point.y)))
   expect visited == [(-1, 7), (0, 7), (-1, 8), (0, 8)]
 }
+
+test "the distance to an area is that of the smallest square that touches it" {
+  area = Area(-1, 2, 4, 2)
+  Area(-8, -8, 17, 17).each(point => {
+    distance = area.distance_to(point)
+    expect Area.around(point, distance).overlaps(area)
+    expect distance == 0 or not Area.around(point, distance - 1).overlaps(area)
+  })
+}
