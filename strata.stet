@@ -26,6 +26,7 @@ pub type ChunkLimit = need.ChunkLimit
 pub type Budget = world.Budget
 pub type Viewer = world.Viewer
 pub type View<Tile: Owned, Thing: Owned> = view.View<Tile, Thing>
+pub type Nearest<Thing: Owned> = features.Nearest<Thing>
 
 // Declaring layers.
 pub type TileLayer = layers.TileLayer

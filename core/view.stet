@@ -2,7 +2,7 @@
 // were declared, and so it can't reveal what else happens to be loaded.
 
 import ./feature_set { FeatureSet }
-import ./features { Placed, has_distinct_ids, has_no_repeats, outranks }
+import ./features { Nearest, Placed, has_distinct_ids, has_no_repeats, outranks }
 import ./geometry {
   Area, ChunkSize, Distance, Point, chunk_of, chunks_under, is_before, is_in_chunk, is_square,
 }
@@ -124,6 +124,56 @@ fn Window.overlapping(self, area: Area) -> List<read Placed<Thing>> {
   }
 
   found
+}
+
+// Returns the layer's nearest feature to a point, or the strongest of those that are equally near.
+// That reads the square around the point as far out as the feature, since a better one could be
+// anywhere in it. So it fails if the square passes the declared distance.
+pub fn View.nearest(self, layer: FeatureLayer, point: Point) -> Nearest<Thing> fails Problem {
+  from self
+
+  window = @window(layer.name, :features, Area.between(point, point))
+  allowed = @area.grown(window.distance)
+  max_radius = min(
+    min(point.x - allowed.left, allowed.right - point.x),
+    min(point.y - allowed.top, allowed.bottom - point.y),
+  )
+
+  // The search widens by doubling, so it never goes much further than the answer.
+  var radius = 0
+  loop {
+    if window.nearest(point, radius) is some(found) { return found }
+    if radius == max_radius {
+      fail Problem.beyond_distance(layer.name, square_around(point, radius + 1), allowed)
+    }
+
+    radius = min(2 * radius + 1, max_radius)
+  }
+}
+
+// Returns the best of the features within a radius of a point, if there are any.
+fn Window.nearest(self, point: Point, radius: Int) -> Nearest<Thing>? {
+  from self
+
+  owners = chunks_reaching(square_around(point, radius), @chunk_size, @reach)
+  var best: Nearest<Thing>? = none
+  for y in owners.top..owners.bottom + 1 {
+    for x in owners.left..owners.right + 1 {
+      best = @features_of(Point { x, y }).nearest(point, radius, best)
+    }
+  }
+
+  best
+}
+
+// `Area.around` won't do, since in the widest views a radius can be more than a Distance.
+fn square_around(point: Point, radius: Int) -> Area {
+  Area {
+    left: point.x - radius,
+    top: point.y - radius,
+    right: point.x + radius,
+    bottom: point.y + radius,
+  }
 }
 
 fn View.window(self, layer: Str, kind: Kind, area: Area) -> read Window<Tile, Thing> fails Problem {

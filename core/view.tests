@@ -52,6 +52,7 @@ test "one tile past the distance is an error on every side, though the chunk is 
   expect view.tile(ground, Point { x, y }) fails :beyond_distance(_, _, _)
   expect view.tiles(ground, area) fails :beyond_distance(_, _, _)
   expect view.features(huts, area) fails :beyond_distance(_, _, _)
+  expect view.nearest(huts, Point { x, y }) fails :beyond_distance(_, _, _)
 }
 
 test "a layer that wasn't declared can't be read at all" {

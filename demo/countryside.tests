@@ -43,3 +43,22 @@ test "a walk that prepares sixteen chunks a step never makes one in a look" {
 
   expect most_loaded == 1317 and world.chunks_made == 6527
 }
+
+test "asking for the nearest village makes no chunk, and needs the layer to be declared" {
+  var world = new_world(1)
+  area = Area(-200, -200, 400, 400)
+  view = world.look(world.add_viewer([villages.within(0), roads.within(0)]), area)
+  expect world.chunks_loaded() == 3460 and world.chunks_made == 3460
+  for (point, anchor, distance) in [
+    (Point { x: 0, y: 0 }, Point { x: -2, y: -10 }, 6),
+    (Point { x: 100, y: 100 }, Point { x: 91, y: 105 }, 6),
+    (Point { x: -100, y: 75 }, Point { x: -99, y: 76 }, 0),
+  ] {
+    found = view.nearest(villages, point)
+    expect found.feature.anchor == anchor and found.distance == distance
+  }
+
+  expect world.chunks_loaded() == 3460 and world.chunks_made == 3460
+  roads_only = world.look(world.add_viewer([roads.within(0)]), area)
+  expect roads_only.nearest(villages, Point { x: 0, y: 0 }) fails :undeclared_read("villages")
+}
