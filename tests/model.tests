@@ -3,12 +3,13 @@
 import fnv
 import splitmix
 import strata {
-  Area, Chunk, Feature, FeatureId, FeatureLayer, LookError, Placed, Point, View, Viewer, World,
+  Area, Chunk, Feature, FeatureId, FeatureLayer, LookError, Placed, Point, Problem, View, Viewer,
+  World,
 }
 import /core/world { is_loaded }
 import ./recipes {
-  Distances, Recipe, add_last, is_unlucky, sound, clash, digest_of, feature_layer, features_from,
-  fingerprint, hash_at, read_all, reads_of, world_of,
+  Distances, Margin, Recipe, Sort, add_last, is_unlucky, sound, clash, digest_of, feature_layer,
+  features_from, fingerprint, hash_at, read_all, reads_of, world_of,
 }
 
 // It has no plans, views or viewers. It works out whatever it's asked from the layers below, and
@@ -539,4 +540,43 @@ test "tile by tile, a viewer finds one feature at most, and the same as in a wid
     here = narrow.features(layer, narrow.area)
     expect here.size <= 1 and here == all.filter(feature => feature.area.has(point))
   })
+}
+
+// The survivors of the endless layer that are within a radius, with the strongest last.
+fn Model.survivors_near(edit self, point: Point, radius: Int) -> List<Placed<u64>> {
+  proposed = @proposed(0, widen(Area(point.x, point.y, 1, 1), radius))
+  proposed.filter(feature => not @loses(0, feature)).sorted_by(each => strength(each))
+}
+
+// The model widens its square a step at a time, until that has a feature or passes the distance.
+fn Model.expect_nearest(edit self, view: View<u64, u64>, allowed: Area, point: Point) {
+  var radius = 0
+  while allowed.covers(Area.around(point, radius)) {
+    if @survivors_near(point, radius).last() is some(expected) {
+      found = view.nearest(feature_layer(0), point)
+      expect found.feature == expected and found.distance == radius
+      return
+    }
+
+    radius += 1
+  }
+
+  expect view.nearest(feature_layer(0), point) fails problem
+    and problem == Problem.beyond_distance("0", Area.around(point, radius), allowed)
+}
+
+test "the nearest feature is the model's, at each point in a view and just outside it" (
+  recipe: Recipe,
+  seed: u64,
+  place: Place,
+  distance: Margin,
+  origin: Origin?,
+) {
+  sort = each(Sort.settled, Sort.clashing, Sort.overlapping)
+  recipes = sound([Recipe { ..recipe, sort }])
+  var world = world_of(recipes, seed), model = Model { seed, recipes }
+  area = place.area(origin.map(far => Point { x: far.x, y: far.y }) else center)
+  view = world.look(world.add_viewer([feature_layer(0).within(distance)]), area)
+  allowed = widen(area, distance)
+  widen(allowed, 1).each(point => model.expect_nearest(view, allowed, point))
 }
