@@ -98,3 +98,36 @@ test "a pile of rivals is settled quickly, whichever way their priorities rise" 
   view = view_of(pile, :settle)
   expect view.features(plants, view.area).map(city => city.priority) == [200 * (east + south).abs()]
 }
+
+test "the nearest is found quickly in a crowd of any shape" {
+  cells = each(Layout.all).cells()
+  view = view_of(cells.map(area => feature_on(area)), :allow)
+  for cell in cells {
+    found = view.nearest(plants, Point { x: cell.right, y: cell.bottom })
+    expect found.feature.area == cell and found.distance == 0
+  }
+}
+
+// From out there, thousands of the crowd may be equally near.
+test "the nearest is found quickly from outside a crowd" {
+  cells = each(Layout.all).cells()
+  view = view_of(cells.map(area => feature_on(area)), :allow)
+  for (x, y) in [(1, 0), (-1, 0), (0, 1), (0, -1)] {
+    far = Point { x: x * 5_000_000, y: y * 5_000_000 }
+    listed = view.features(plants, Area.around(far, view.nearest(plants, far).distance))
+    for step in 0..2000 {
+      further = Point { x: far.x + x * step, y: far.y + y * step }
+      expect view.nearest(plants, further).feature == listed[0]
+    }
+  }
+}
+
+test "the strongest of a pile is found quickly, even if only the lot decides" {
+  (east, south) = each((0, 0), (1, 0), (-1, 0), (0, 1), (0, -1))
+  middle = Area.around(Point { x: 0, y: 0 }, 200)
+  var pile = List<Feature<Int>>()
+  middle.each(site => pile.push(feature_on(Area.around(site, 400), east * site.x + south * site.y)))
+  view = view_of(pile, :allow)
+  listed = view.features(plants, view.area)
+  middle.each(point => expect view.nearest(plants, point).feature == listed[0])
+}
