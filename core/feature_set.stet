@@ -8,9 +8,8 @@ import ./geometry { Area, Point }
 pub type FeatureSet<Thing: Owned> { pub readonly all: List<Frozen<Placed<Thing>>>, runs: List<Run> }
   claim @runs.size == @all.size and are_runs_of(@runs, @all)
 
-// No feature of a run goes outside its bounds, or above its top priority, or outranks the one at
-// the index of its strongest.
-type Run { start: Size, bounds: Area, top_priority: Int, strongest: Size }
+// No feature of a run goes outside its bounds, or outranks the one at the index of its strongest.
+type Run { start: Size, bounds: Area, strongest: Size }
 
 pub fn FeatureSet.new(take features: List<Frozen<Placed<Thing>>>) -> FeatureSet<Thing> {
   claim is_permutation(result.all, old features)
@@ -22,7 +21,7 @@ pub fn FeatureSet.new(take features: List<Frozen<Placed<Thing>>>) -> FeatureSet<
   for at, feature in features {
     invariant runs.size == at and are_runs_of(runs, features)
 
-    var run = Run { start: at, bounds: feature.area, top_priority: feature.priority, strongest: at }
+    var run = Run { start: at, bounds: feature.area, strongest: at }
 
     // A run takes in the two before it if they're equally long.
     if runs.last() is some(second)
@@ -47,7 +46,6 @@ fn Run.joined<Thing: Owned>(self, next: Run, features: [Frozen<Placed<Thing>>]) 
       right: max(@bounds.right, next.bounds.right),
       bottom: max(@bounds.bottom, next.bounds.bottom),
     },
-    top_priority: max(@top_priority, next.top_priority),
     strongest: if is_next_stronger { next.strongest } else { @strongest },
   }
 }
@@ -131,7 +129,7 @@ fn FeatureSet.find_last(self, area: Area, min_priority: Int, before: Size) -> Si
       and every i in end..before { not is_wanted(@all[i], area, min_priority) }
 
     run = @runs[end - 1]
-    if run.top_priority < min_priority or not run.bounds.overlaps(area) {
+    if not run.bounds.overlaps(area) or @all[run.strongest].priority < min_priority {
       end = run.start
       continue
     }
@@ -199,8 +197,8 @@ spec fn is_wanted<Thing: Owned>(feature: Placed<Thing>, area: Area, min_priority
 // Whether each run holds for the features from its start up to its own index.
 spec fn are_runs_of<Thing: Owned>(runs: [Run], features: [Frozen<Placed<Thing>>]) -> Bool {
   runs.size <= features.size and every last, run in runs {
-    run.start <= last and every i in run.start..last + 1 {
-      features[i].priority <= run.top_priority
+    run.start <= last and run.strongest <= last and every i in run.start..last + 1 {
+      not outranks(features[i], features[run.strongest])
         and run.bounds.left <= features[i].area.left
         and run.bounds.top <= features[i].area.top
         and features[i].area.right <= run.bounds.right
