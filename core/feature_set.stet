@@ -1,12 +1,14 @@
 // One chunk's features, arranged so that a search passes over most of those that it doesn't want.
 
-import ./features { Nearest, Placed, has_distinct_ids, has_no_repeats, is_better, outranks }
-import ./geometry { Area, Point }
+import ./features {
+  Nearest, Placed, has_distinct_ids, has_no_repeats, is_better, outranks, rules_out,
+}
+import ./geometry { Area, Point, steps_to }
 
 // Neighbors are mostly close together in the list, and a run of them ends at each feature. The runs
 // nest as a binary tree does, so a search that goes backward can skip a long one in a single step.
 pub type FeatureSet<Thing: Owned> { pub readonly all: List<Frozen<Placed<Thing>>>, runs: List<Run> }
-  claim @runs.size == @all.size and are_runs_of(@runs, @all)
+  claim @runs.size == @all.size and are_runs_of(@runs, @all) and are_nested(@runs)
 
 // No feature of a run goes outside its bounds, or outranks the one at the index of its strongest.
 type Run { start: Size, bounds: Area, strongest: Size }
@@ -19,7 +21,7 @@ pub fn FeatureSet.new(take features: List<Frozen<Placed<Thing>>>) -> FeatureSet<
   var runs = List<Run>()
   runs.reserve(features.size)
   for at, feature in features {
-    invariant runs.size == at and are_runs_of(runs, features)
+    invariant runs.size == at and are_runs_of(runs, features) and are_nested(runs)
 
     var run = Run { start: at, bounds: feature.area, strongest: at }
 
@@ -148,8 +150,14 @@ pub fn FeatureSet.nearest(
   radius: Int,
   take earlier: Nearest<Thing>?,
 ) -> Nearest<Thing>? {
+  claim @builds_on(earlier, result, point, radius)
+  claim every feature in @all { rules_out(result, feature, point, radius) }
+
   var best = earlier, end = @all.size
   while end > 0 {
+    invariant 0 <= end <= @all.size and @builds_on(earlier, best, point, radius)
+    invariant every i in end..@all.size { rules_out(best, @all[i], point, radius) }
+
     best = @nearest_in_run(end - 1, point, radius, best)
     end = @runs[end - 1].start
   }
@@ -158,6 +166,7 @@ pub fn FeatureSet.nearest(
 }
 
 // Does the same for the run that ends at an index.
+// allow(deep-input): An inner run is under half as long, so this goes 56 deep at most.
 fn FeatureSet.nearest_in_run(
   self,
   last: Size,
@@ -165,6 +174,14 @@ fn FeatureSet.nearest_in_run(
   radius: Int,
   take earlier: Nearest<Thing>?,
 ) -> Nearest<Thing>? {
+  require last < @all.size
+
+  decreases last
+
+  claim terminates
+  claim @builds_on(earlier, result, point, radius)
+  claim every i in @runs[last].start..last + 1 { rules_out(result, @all[i], point, radius) }
+
   if not improves(@best_case(last, point), radius, earlier) { return earlier }
   own = Nearest { feature: @all[last].value, distance: @all[last].area.distance_to(point) }
   var best = if improves(own, radius, earlier) { own } else { earlier }
@@ -190,8 +207,33 @@ fn improves<Thing: Owned>(candidate: Nearest<Thing>, radius: Int, best: Nearest<
   if best is some(found) { is_better(candidate, found) } else { candidate.distance <= radius }
 }
 
+// Whether a search kept its earlier answer, or took a better one from this set.
+pub spec fn FeatureSet.builds_on(
+  self,
+  earlier: Nearest<Thing>?,
+  later: Nearest<Thing>?,
+  point: Point,
+  radius: Int,
+) -> Bool {
+  identical(later, earlier)
+    or (later is some(found)
+      and @all.any(feature => identical(feature.value, found.feature))
+      and found.distance == steps_to(found.feature.area, point)
+      and improves(found, radius, earlier))
+}
+
 spec fn is_wanted<Thing: Owned>(feature: Placed<Thing>, area: Area, min_priority: Int) -> Bool {
   feature.priority >= min_priority and feature.area.overlaps(area)
+}
+
+// Whether each run is just its last feature, or else that and the two runs before it.
+spec fn are_nested(runs: [Run]) -> Bool {
+  every last, run in runs {
+    run.start == last
+      or (last > 0
+        and 0 < runs[last - 1].start < last
+        and runs[runs[last - 1].start - 1].start == run.start)
+  }
 }
 
 // Whether each run holds for the features from its start up to its own index.

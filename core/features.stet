@@ -2,7 +2,7 @@
 
 import splitmix
 import ./chunk { Chunk, mix_in }
-import ./geometry { Area, Distance, Point }
+import ./geometry { Area, Distance, Point, steps_to }
 import ./problem { Problem }
 
 // What a generator proposes. It belongs to the chunk that has its anchor, and its area may stick
@@ -82,6 +82,24 @@ pub fn place<Thing: Owned>(
   }
 
   accepted
+}
+
+// Whether another feature is no nearer to the point than the answer, and no stronger if it's as
+// near.
+pub spec fn Nearest.is_as_good_as(self, other: Placed<Thing>, point: Point) -> Bool {
+  distance = steps_to(other.area, point)
+  @distance < distance or (@distance == distance and not outranks(other, @feature))
+}
+
+// Whether a search within a radius has no need of a feature, given the best that it has found.
+pub spec fn rules_out<Thing: Owned>(
+  best: Nearest<Thing>?,
+  feature: Placed<Thing>,
+  point: Point,
+  radius: Int,
+) -> Bool {
+  steps_to(feature.area, point) > radius
+    or (best is some(found) and found.is_as_good_as(feature, point))
 }
 
 pub spec fn has_distinct_ids<Thing: Owned>(features: [Frozen<Placed<Thing>>]) -> Bool {

@@ -93,6 +93,34 @@ pub proof fn Stages.finds_all(
   }
 }
 
+// Nothing that's outside a view is as near to a point as a feature whose square the view may read.
+pub proof fn Stages.sees_all_around(
+  self,
+  inputs: [Input],
+  reads: [Read],
+  view: View<Tile, Thing>,
+  stage: Size,
+  layer: Str,
+  point: Point,
+) {
+  require @declares(inputs, reads), @shows(inputs, view), @is_last_of(stage, layer, :features)
+
+  claim every feature: Placed<Thing> {
+    if view.window_on(layer, :features) is some(window) {
+      if window.has(feature) {
+        @has_feature(stage, feature)
+      } else {
+        not (@has_feature(stage, feature)
+          and view.may_read_around(layer, point, steps_to(feature.area, point)))
+      }
+    }
+  } by {
+    if view.windows.find_where(each => each.kind == :features and each.layer == layer) is some(i) {
+      @window_has(inputs[i], view.windows[i], view.area, feature)
+    }
+  }
+}
+
 // No two features of a stage have one id.
 pub proof fn Stages.has_unique_ids(self, stage: Size, a: Placed<Thing>, b: Placed<Thing>) {
   require @has_feature(stage, a), @has_feature(stage, b), a.id == b.id

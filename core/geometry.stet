@@ -75,6 +75,8 @@ pub fn Area.overlaps(self, other: Area) -> Bool {
 // Returns how many steps it is from a point to the area's nearest tile. A diagonal step counts as
 // one.
 internal fn Area.distance_to(self, point: Point) -> Int {
+  claim result == steps_to(self, point)
+
   max(max(max(@left - point.x, point.x - @right), max(@top - point.y, point.y - @bottom)), 0)
 }
 
@@ -143,6 +145,24 @@ pub fn ground_of(chunks: Area, size: ChunkSize) -> Area {
     right: chunks.right * size + (size - 1),
     bottom: chunks.bottom * size + (size - 1),
   }
+}
+
+// The fewest steps from a point to any tile of an area.
+pub spec fn steps_to(area: Area, point: Point) -> Int {
+  claim every tile: Point {
+    if area.has(tile) { result <= steps_between(point, tile) }
+  }
+
+  claim any tile: Point { area.has(tile) and result == steps_between(point, tile) }
+
+  steps_between(point, Point {
+    x: min(max(point.x, area.left), area.right),
+    y: min(max(point.y, area.top), area.bottom),
+  })
+}
+
+spec fn steps_between(a: Point, b: Point) -> Int {
+  max(max(a.x - b.x, b.x - a.x), max(a.y - b.y, b.y - a.y))
 }
 
 pub spec fn is_in_chunk(point: Point, chunk: Point, size: Int) -> Bool {

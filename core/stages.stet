@@ -5,7 +5,7 @@ part stages_proofs, features_proofs
 import ./chunk { Chunk, chunk_at, layer_seed }
 import ./feature_set { FeatureSet }
 import ./features { Feature, Placed, are_own, are_placed, has_distinct_ids, place }
-import ./geometry { Area, ChunkSize, Distance, Point, is_square }
+import ./geometry { Area, ChunkSize, Distance, Point, is_square, steps_to }
 import ./grid { Grid, same_cells }
 import ./layers { Kind, Read, is_each_once }
 import ./plan { ChunkId, Input, Outline, is_made_from, is_read, reads_only_earlier }

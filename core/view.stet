@@ -2,9 +2,10 @@
 // were declared, and so it can't reveal what else happens to be loaded.
 
 import ./feature_set { FeatureSet }
-import ./features { Nearest, Placed, has_distinct_ids, has_no_repeats, outranks }
+import ./features { Nearest, Placed, has_distinct_ids, has_no_repeats, outranks, rules_out }
 import ./geometry {
   Area, ChunkSize, Distance, Point, chunk_of, chunks_under, is_before, is_in_chunk, is_square,
+  steps_to,
 }
 import ./grid { Grid }
 import ./layers { FeatureLayer, Kind, Read, TileLayer }
@@ -132,6 +133,25 @@ fn Window.overlapping(self, area: Area) -> List<read Placed<Thing>> {
 pub fn View.nearest(self, layer: FeatureLayer, point: Point) -> Nearest<Thing> fails Problem {
   from self
 
+  claim if succeeds { @may_read_around(layer.name, point, result.distance) }
+  claim if succeeds and @is_sound() {
+    @window_on(layer.name, :features) is some(window) and window.has_as_nearest(result, point)
+  }
+
+  // It only fails if the view has no feature that's near enough.
+  claim if fails and @is_sound() and @window_on(layer.name, :features) is some(window) {
+    every feature: Placed<Thing> {
+      if window.has(feature) {
+        not @may_read_around(layer.name, point, steps_to(feature.area, point))
+      }
+    }
+  }
+
+  claim (fails :undeclared_read(_)) == (@window_on(layer.name, :features) is none)
+  claim if fails {
+    (fails :undeclared_read(_)) or (fails :beyond_distance(_, _, _))
+  }
+
   window = @window(layer.name, :features, Area.between(point, point))
   allowed = @area.grown(window.distance)
   max_radius = min(
@@ -142,6 +162,8 @@ pub fn View.nearest(self, layer: FeatureLayer, point: Point) -> Nearest<Thing> f
   // The search widens by doubling, so it never goes much further than the answer.
   var radius = 0
   loop {
+    invariant 0 <= radius <= max_radius
+
     if window.nearest(point, radius) is some(found) { return found }
     if radius == max_radius {
       fail Problem.beyond_distance(layer.name, square_around(point, radius + 1), allowed)
@@ -155,10 +177,25 @@ pub fn View.nearest(self, layer: FeatureLayer, point: Point) -> Nearest<Thing> f
 fn Window.nearest(self, point: Point, radius: Int) -> Nearest<Thing>? {
   from self
 
+  claim @may_offer(result, point, radius)
+  claim if @is_sound() {
+    every owner: Point { @has_no_better(owner, result, point, radius) }
+  }
+
   owners = chunks_reaching(square_around(point, radius), @chunk_size, @reach)
   var best: Nearest<Thing>? = none
   for y in owners.top..owners.bottom + 1 {
+    invariant @may_offer(best, point, radius)
+    invariant every owner: Point {
+      if is_before(owner, owners, owners.left, y) { @has_no_better(owner, best, point, radius) }
+    }
+
     for x in owners.left..owners.right + 1 {
+      invariant @may_offer(best, point, radius)
+      invariant every owner: Point {
+        if is_before(owner, owners, x, y) { @has_no_better(owner, best, point, radius) }
+      }
+
       best = @features_of(Point { x, y }).nearest(point, radius, best)
     }
   }
@@ -217,6 +254,15 @@ pub spec fn View.may_read(self, layer: Str, kind: Kind, area: Area) -> Bool {
     and @area.top - area.top <= window.distance
     and area.right - @area.right <= window.distance
     and area.bottom - @area.bottom <= window.distance
+}
+
+// Whether a feature layer was declared, with a distance that takes in the square around a point.
+pub spec fn View.may_read_around(self, layer: Str, point: Point, radius: Int) -> Bool {
+  @window_on(layer, :features) is some(window)
+    and @area.left - window.distance <= point.x - radius
+    and @area.top - window.distance <= point.y - radius
+    and point.x + radius <= @area.right + window.distance
+    and point.y + radius <= @area.bottom + window.distance
 }
 
 // Whether the view allows the reads that were declared, and no others.
@@ -301,6 +347,35 @@ spec fn is_searched<Thing: Owned>(
   every feature in features {
     if feature.area.overlaps(area) { found.any(each => identical(each, feature.value)) }
   }
+}
+
+// Whether the answer is one of the window's features, at its true distance, and no other is better.
+pub spec fn Window.has_as_nearest(self, found: Nearest<Thing>, point: Point) -> Bool {
+  @has(found.feature)
+    and found.distance == steps_to(found.feature.area, point)
+    and every other: Placed<Thing> {
+      if @has(other) { found.is_as_good_as(other, point) }
+    }
+}
+
+// Whether the answer, if there is one, is a feature of the window that's within the radius.
+spec fn Window.may_offer(self, best: Nearest<Thing>?, point: Point, radius: Int) -> Bool {
+  if best is some(found) {
+    steps_to(found.feature.area, point) == found.distance <= radius
+      and (not @is_sound() or @has(found.feature))
+  } else {
+    true
+  }
+}
+
+spec fn Window.has_no_better(
+  self,
+  owner: Point,
+  best: Nearest<Thing>?,
+  point: Point,
+  radius: Int,
+) -> Bool {
+  every feature in @features_at(owner) { rules_out(best, feature, point, radius) }
 }
 
 // Whether the window has just the chunks that can reach within its distance of an area.

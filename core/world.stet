@@ -3,8 +3,8 @@
 part world_laws
 
 import ./chunk { Chunk, layer_seed }
-import ./features { Feature, Placed }
-import ./geometry { Area, ChunkSize, Distance, Point }
+import ./features { Feature, Placed, outranks }
+import ./geometry { Area, ChunkSize, Distance, Point, steps_to }
 import ./grid { Grid }
 import ./layers { FeatureLayer, Read, TileLayer }
 import ./need { ChunkLimit, a_part_needs_no_more, need_counts_each_once, need_of, needs_more_than }

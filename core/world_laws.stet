@@ -176,6 +176,43 @@ pub fn features_seen<Tile: Owned, Thing: Owned + Copy>(
   found.map(feature => copy feature)
 }
 
+// The answer is the nearest of the whole endless layer, and not just of the view. There's an answer
+// whenever the layer has a feature whose square the view may read.
+pub fn nearest_seen<Tile: Owned, Thing: Owned + Copy>(
+  edit world: World<Tile, Thing>,
+  viewer: Viewer,
+  area: Area,
+  layer: FeatureLayer,
+  stage: Size,
+  point: Point,
+) -> (View<Tile, Thing>, (Placed<Thing>, Int)?) fails LookError {
+  proved require world.is_sound() and world.stages.is_last_of(stage, layer.name, :features)
+
+  claim if succeeds and result.1 is some((found, distance)) {
+    world.stages.has_feature(stage, found)
+      and distance == steps_to(found.area, point)
+      and every other: Placed<Thing> {
+        if world.stages.has_feature(stage, other) {
+          steps_to(other.area, point) > distance
+            or (steps_to(other.area, point) == distance and not outranks(other, found))
+        }
+      }
+  }
+
+  claim if succeeds {
+    (result.1 is not none) == any feature: Placed<Thing> {
+      world.stages.has_feature(stage, feature)
+        and result.0.may_read_around(layer.name, point, steps_to(feature.area, point))
+    }
+  }
+
+  view = world.look(viewer, area)
+  spec watch = world.viewers[viewer]
+  proof world.stages.sees_all_around(watch.inputs, watch.reads, view, stage, layer.name, point)
+  found = view.nearest(layer, point) catch _ { return (view, none) }
+  (view, (copy found.feature, found.distance))
+}
+
 // Whoever looks at a settled layer, and wherever, no feature that's seen beats another that's seen.
 // Under the default rule, no two of them overlap.
 pub fn rivals_are_never_both_seen<Tile: Owned, Thing: Owned + Copy>(
