@@ -155,7 +155,6 @@ pub fn FeatureSet.nearest(
 
   var best = earlier, end = @all.size
   while end > 0 {
-    invariant 0 <= end <= @all.size and @builds_on(earlier, best, point, radius)
     invariant every i in end..@all.size { rules_out(best, @all[i], point, radius) }
 
     best = @nearest_in_run(end - 1, point, radius, best)

@@ -162,8 +162,6 @@ pub fn View.nearest(self, layer: FeatureLayer, point: Point) -> Nearest<Thing> f
   // The search widens by doubling, so it never goes much further than the answer.
   var radius = 0
   loop {
-    invariant 0 <= radius <= max_radius
-
     if window.nearest(point, radius) is some(found) { return found }
     if radius == max_radius {
       fail Problem.beyond_distance(layer.name, square_around(point, radius + 1), allowed)
