@@ -87,6 +87,42 @@ fn main() {
   checks all the chunks that are still missing. A call that needs other chunks than the last one checks
   all that the viewer holds. With 100,000 chunks those checks take 1 to 5 ms.
 
+## Finding the nearest feature
+Viewers and generators ask in the same way. Here's another `main` for the first example:
+
+```stet
+fn main() {
+  var world = World<Int, Text>.new(42)
+  world.add_tiles(heights, 32, make_heights)
+  world.add_features(towns, 16, make_towns, reads: [heights.within(5)], reach: 5)
+  player = world.add_viewer([towns.within(40)])  // The compass works for at least 40 steps.
+  view = world.look(player, Area(0, 0, 24, 24))
+
+  found = view.nearest(towns, Point { x: 0, y: 0 }) catch :beyond_distance(_, _, _) {
+    Console.print("No town is in range")
+    return
+  }
+
+  Console.print("{found.feature.thing} is {found.distance} steps away")
+}
+```
+
+- **The answer** is the nearest survivor of the whole layer, under any rule for overlaps, with the same
+  id and seed as when it's listed. Of several that are equally near, it's the one that's listed first.
+- **Distance is in steps,** and a diagonal step counts as one. It's measured to the nearest tile of the
+  feature's area, and not to its anchor, so it's 0 inside that area.
+- **Asking reads the square around the point, as far out as the answer.** If that passes the declared
+  distance it fails as `:beyond_distance`, since a better feature could be just outside. So it can fail
+  though the view lists some feature, and always does if it lists none. A layer that wasn't declared
+  fails as `:undeclared_read`.
+- **To be sure of finding a feature that's up to n steps away,** read its layer `within(n)`. That covers
+  every point of the chunk or the viewer's area, and points in the middle see further. So a generator
+  that catches the failure should also ignore answers beyond n, or its chunks' seams will show.
+- **Asking makes no chunk and changes nothing.** It only searches the chunks that can reach within twice
+  the answer's distance, and skips most features of a crowded one. With a feature close by, that takes
+  about 0.3 us in a view of 160,000. It's slower where a layer's reach spans many chunks, or where
+  thousands of features are piled on the point, and a failure searches out to the view's nearest side.
+
 ## The calls
 | Call | What it does |
 |-|-|
@@ -101,6 +137,7 @@ fn main() {
 | `world.remove_viewer(viewer)` | Releases the chunks that only this viewer held. |
 | `view.tile(layer, point)`, `view.tiles(layer, area)` | Return a tile, or an area's tiles as one `Grid`. |
 | `view.features(layer, area)` | Returns each surviving feature that overlaps the area, whole, with the strongest first. Each has a stable `id` and `seed`. |
+| `view.nearest(layer, point)` | Returns a `Nearest`, with the layer's nearest surviving `feature`, whole, and its `distance` in steps. It fails if the view doesn't go far enough to tell. |
 | `chunk.seed`, `chunk.seed_at(point)` | A seed for the chunk, and one for any point, on which all of the layer's chunks agree. |
 | `world.chunks_loaded()`, `world.chunks_made` | Count the chunks in memory, and all that were ever made. |
 
@@ -148,6 +185,10 @@ Proved, for any stack of layers and after any series of calls:
   whole world beats. Under the default rule, exactly one of two overlapping features beats the other,
   so no viewers ever see both. `:settle_if` also asks your function, with the stronger one first.
   Under no rule does a lower priority win.
+- **The nearest feature** is one of the layer's survivors, at its true distance. None in the whole world
+  is nearer, and none that's as near is stronger. There's an answer exactly when the layer was declared,
+  and has a feature so near that the view may read the square around the point as far out as that.
+  Asking can't make a chunk or change anything, since the compiler only lets it read the view.
 - **A read succeeds exactly when it's within a declared distance,** for generators and viewers alike.
 - **A chunk's seeds** depend only on the world's seed, its layer's name and its position.
 - **The chunks that a world keeps** are exactly those that some viewer holds. A look takes hold of the
@@ -178,7 +219,8 @@ Where the proofs stop:
 - They're checked at the tile and feature types of this package's own code and its demo, and not at
   yours. Your release doesn't prove them again.
 - core/world_laws.stet has the rules that compare calls, and the others are claims in core/world.stet,
-  core/watch.stet, core/plan.stet, core/stages.stet, core/need.stet and core/view.stet.
+  core/watch.stet, core/plan.stet, core/stages.stet, core/need.stet, core/geometry.stet and
+  core/view.stet.
 
 Only tested:
 - Seeds differ between worlds, layers and chunks. Chunks' seeds, features' seeds and the winners of
@@ -192,6 +234,8 @@ Only tested:
 - A new layer that's put in ahead of others doesn't change them.
 - Settling and searching stay quick with 160,000 features in a chunk, even if they're long, piled up
   or mixed with vast ones.
+- Asking for the nearest feature is quick in such crowds and among 10,000 chunks, and doesn't overflow
+  in a view of the whole world. When it fails, the error names the right layer and areas.
 - A look that's too large is refused quickly, however vast it is, and the default limit is 100,000.
 - No chunk is made again while it's in memory, and the two counts of chunks are right.
 

@@ -1,5 +1,5 @@
 #!/bin/sh
-# Releases the README's two examples as a program of its own, which has added this package. Then
+# Releases the README's three examples as a program of its own, which has added this package. Then
 # checks that such a program can compare viewers and key a Map by them.
 set -eu
 
@@ -12,7 +12,7 @@ cd app
 stet add "$package" worlds/strata > /dev/null
 rm -f src/main.tests
 
-# Prints the README's first or second block of code.
+# Prints the README's first, second or third block of code.
 example() {
   awk -v wanted="$1" '/^```/ { fences++; next } fences == 2 * wanted - 1' "$package/README.md"
 }
@@ -46,6 +46,11 @@ diff - ../frames.txt << 'END'
 2 towns at 500
 3 towns at 1000
 END
+
+{ example 1 | sed '/^fn main/,$d'; example 3; } > src/main.stet
+release
+out/main > ../compass.txt
+echo "Town 59 is 4 steps away" | diff - ../compass.txt
 
 cat > src/main.stet << 'END'
 import worlds/strata { Viewer, World }
