@@ -174,9 +174,9 @@ fn main() {
 Proved, for any stack of layers and after any series of calls:
 - **History doesn't matter.** Two worlds with the same seed, and the same layers in the same order,
   give the same view of an area, whatever each has visited, prepared or released, and whatever the
-  margins. One may have more layers after those. Apart from `:beyond_edge`, which depends only on the
-  layers, the reads and the area, a look fails exactly when its viewer is unknown, it needs more chunks
-  than its world's limit, or it needs a chunk that could never be made.
+  margins. That still holds if one of them adds more layers after those.
+- **A look fails exactly when** its viewer is unknown, it's beyond the edge, it's too large, or it needs
+  a chunk that could never be made. What was visited, and what other viewers hold, make no difference.
 - **A tile** is the one that the generator made for the one chunk that has its point.
 - **A feature belongs to one chunk.** A chunk accepts its proposals exactly when each is anchored in
   it and within reach, and keeps them as they were given. `view.features` returns just the layer's
@@ -186,30 +186,31 @@ Proved, for any stack of layers and after any series of calls:
   so no viewers ever see both. `:settle_if` also asks your function, with the stronger one first.
   Under no rule does a lower priority win.
 - **The nearest feature** is one of the layer's survivors, at its true distance. None in the whole world
-  is nearer, and none that's as near is stronger. There's an answer exactly when the layer was declared,
-  and has a feature so near that the view may read the square around the point as far out as that.
-  Asking can't make a chunk or change anything, since the compiler only lets it read the view.
+  is nearer, and none that's as near is stronger. Asking succeeds exactly when the layer was declared, and
+  the square around the point, out to that feature, is within the declared distance. It can't make a
+  chunk or change anything, since the compiler only lets it read the view.
 - **A read succeeds exactly when it's within a declared distance,** for generators and viewers alike.
 - **A chunk's seeds** depend only on the world's seed, its layer's name and its position.
-- **The chunks that a world keeps** are exactly those that some viewer holds. A look takes hold of the
-  chunks that it can read and all that those are made from, and preparing takes hold of those of its
-  area's that are in memory or get made. A viewer keeps each just as long as its look, its margin or its
-  prepared area has a use for it. A call that fails leaves the viewers and that set as they were. A
-  `View` that you keep holds on to its own chunks as well.
-- **Preparing never makes more chunks than its budget,** even if it fails, and spends all of it unless
-  none is missing. It returns the number of the area's chunks that aren't in memory. It's refused as
-  unknown, beyond the edge or too large exactly when a look would be, and otherwise only fails if the
-  area needs a chunk that could never be made.
+- **The chunks that a world keeps** are exactly those that some viewer holds. A look holds the chunks
+  that it can read, and all that those are made from. Preparing holds the chunks that its area needs, if
+  they're in memory or it makes them. A viewer lets go of a chunk as soon as its look, its margin and its
+  prepared area all have no use for it. A call that fails changes no viewer, and leaves the same chunks
+  in memory. A `View` that you keep holds on to its own chunks as well.
+- **Preparing never makes more chunks than its budget,** even if it fails. It returns the number of the
+  area's chunks that aren't in memory. If that isn't 0, it has added its whole budget to `chunks_made`.
+  That the budget goes on the missing chunks, so that a loading loop ends, is only tested.
+- **Preparing only fails where a look would.** It's refused as unknown, beyond the edge or too large
+  exactly when a look would be. Otherwise it only fails if the area needs a chunk that could never be
+  made.
 - **Once none is missing, the viewer's looks within that area succeed and make no chunk,** until it
   prepares another area, cancels or is removed.
 - **A viewer from a world with another seed or name** is refused, and leaves this world just as it
   was. The viewers of two such worlds are never equal.
 - **A look is refused as too large exactly when it needs more chunks than the limit,** unless its viewer
-  is unknown or it's beyond the edge. What was visited, and what other viewers hold, make no
-  difference. The need is the number of chunks that would be loaded if its viewer were the only one,
+  is unknown or it's beyond the edge. Its need is what its viewer would load if it were the only one,
   with no margin and nothing prepared. A refusal runs no generator and leaves the world just as it was.
-  Counting the chunks in a look's plan always ends, never overflows and allocates nothing. That making
-  the plan doesn't overflow is only tested.
+  Counting the needed chunks always ends, never overflows and allocates nothing. That working out which
+  chunks are needed doesn't overflow is only tested.
 
 Where the proofs stop:
 - They're about calls that return or fail. Apart from that counting, they don't rule out a panic, such
