@@ -64,3 +64,60 @@ README.md or NOTES.md names each of these, so none is counted as a bug. Each cou
 - **`chunk_limit` doesn't bound memory.** With a limit of 100 and a margin of 2^40, a walk left 50,090
   chunks loaded. A tile layer is accepted with chunks of 2^27 or 2^40, and its first look then ends the
   program, out of memory or with an overflow.
+
+## 2027-01-07, at 0fd852e
+This review looked mostly at the package from an importer's side. It found one bug, which blocks a
+release, and no wrong answer. The code is as it was at the review above, so those bugs are still open.
+
+**What was tried**
+- Releasing over thirty programs that add the package. Their tiles and features had floats, ranged
+  numbers, Maps, Sets, grids, stored functions, and unique and recursive types. Some had claims of
+  their own.
+- A web page, and libraries for JavaScript and Wasm. Those two libraries and a native build agree on 42
+  views of the countryside, out to 2^60. An export for Python is refused if it passes on the package's
+  errors, which README.md doesn't promise.
+- Copies of a world on several cores and in tasks, one view read from several cores, and a generator
+  that's bound to shared memory (the compiler refuses it).
+- Planning for up to 160 layers of mixed chunk sizes, tiles and features of 80 KB, and 50,000 chunks
+  that are far apart. None was slow. Memory stayed at 14 MB over 100,000 frames.
+- 3.2 million seeds, with no repeat, and 11,839 of the demo's roads against a brute-force model.
+
+### Bugs
+1. **A program can't be released if its tile or feature type has a recursive type in it,** such as a
+   bag of items, a tree of rooms, or a `json.Tree` of properties.
+   - Input: `stet new app tool empty`, then `stet add` this package as worlds/strata, and delete
+     src/main.tests. Run `stet release` with this as src/main.stet:
+     ```stet
+     import worlds/strata { Area, Chunk, Feature, FeatureLayer, View, World }
+
+     type Item = coin | bag(List<Item>)
+
+     const loot = FeatureLayer { name: "loot" }
+
+     fn make_loot(_chunk: Chunk, _earlier: View<Int, Item>) -> List<Feature<Item>> { [] }
+
+     fn main() {
+       var world = World<Int, Item>.new(1)
+       world.add_features(loot, 16, make_loot)
+       _ = world.look(world.add_viewer([loot.within(0)]), Area(0, 0, 1, 1))
+     }
+     ```
+   - Right: it's released, as it is in 9 s with `bag(List<Int>)`. README.md puts no such limit on a
+     user's types, and says of the proofs that "your release doesn't prove them again".
+   - Seen, with stet 20270105: after 34 s, `release: FAILED: the claim at
+     deps/worlds.strata/core/world.stet:42 isn't proved`. It says that the search got stuck at
+     need_proofs.stet:109, and doesn't name the user's type.
+   - It's the same for a tile type, for a record with a list of itself, through a `Box` or a `Frozen`,
+     and for a record with a `json.Tree?`. A tile or a feature that holds a `World<Int, Int>`, as a
+     cave's entrance might, fails too, at grid.stet:6 or feature_set.stet:11.
+   - `stet prove` fails as well, but `stet check` and `stet build` pass, and the built program runs. So
+     a user may only find out when they come to ship.
+
+### For the owner to decide
+README.md names both of these, so neither is counted as a bug.
+- **Going back to a saved copy of a world gives out the same viewers again.** Copy a world, add Ann,
+  restore the copy, and add Bo. Ann now equals Bo, and removing Ann releases Bo's chunks and makes him
+  unknown. README.md's cure is to give the worlds different names, but a copy can't be renamed.
+- **The default limit lets through a look that takes a minute and a half.** README.md says that a reach
+  of 784 in chunks of 16 "takes a few seconds". A first look at `Area(0, 0, 16, 16)` takes 5 s with one
+  feature in each chunk, but 26 s with 10 and 91 s with 50. Each was a single tile, placed at random.
