@@ -3,22 +3,16 @@
 # checks that such a program can compare viewers and key a Map by them.
 set -eu
 
-package=$PWD
-scratch=$(mktemp -d)
-trap 'rm -rf "$scratch"' EXIT
-cd "$scratch"
-stet new app tool empty > /dev/null
-cd app
-stet add "$package" worlds/strata > /dev/null
-rm -f src/main.tests
+. test/helpers/importer.sh
+start_importer "$package"
 
 # Prints the README's first, second or third block of code.
 example() {
   awk -v wanted="$1" '/^```/ { fences++; next } fences == 2 * wanted - 1' "$package/README.md"
 }
 
-release() {
-  stet release > ../release.txt 2>&1 || { cat ../release.txt; exit 1; }
+release_without_proving() {
+  release
 
   # Otherwise a search that's too hard at a user's own types could block their release.
   if grep '^Proved' ../release.txt; then
@@ -28,7 +22,7 @@ release() {
 }
 
 example 1 > src/main.stet
-release
+release_without_proving
 out/main > ../towns.txt
 diff - ../towns.txt << 'END'
 Town 17 at (6, 20), Town 55 at (17, 17), Town 78 at (16, 6)
@@ -37,7 +31,7 @@ Town 17 at (6, 20), Town 55 at (17, 17), Town 78 at (16, 6)
 END
 
 { example 1 | sed '/^fn main/,$d'; example 2; } > src/main.stet
-release
+release_without_proving
 out/main > ../frames.txt
 diff - ../frames.txt << 'END'
 59 chunks to go
@@ -48,7 +42,7 @@ diff - ../frames.txt << 'END'
 END
 
 { example 1 | sed '/^fn main/,$d'; example 3; } > src/main.stet
-release
+release_without_proving
 out/main > ../compass.txt
 echo "Town 59 is 4 steps away" | diff - ../compass.txt
 
