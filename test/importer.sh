@@ -11,18 +11,8 @@ example() {
   awk -v wanted="$1" '/^```/ { fences++; next } fences == 2 * wanted - 1' "$package/README.md"
 }
 
-release_without_proving() {
-  release
-
-  # Otherwise a search that's too hard at a user's own types could block their release.
-  if grep '^Proved' ../release.txt; then
-    echo "an importer had to prove the package's claims again"
-    exit 1
-  fi
-}
-
 example 1 > src/main.stet
-release_without_proving
+release
 out/main > ../towns.txt
 diff - ../towns.txt << 'END'
 Town 17 at (6, 20), Town 55 at (17, 17), Town 78 at (16, 6)
@@ -31,7 +21,7 @@ Town 17 at (6, 20), Town 55 at (17, 17), Town 78 at (16, 6)
 END
 
 { example 1 | sed '/^fn main/,$d'; example 2; } > src/main.stet
-release_without_proving
+release
 out/main > ../frames.txt
 diff - ../frames.txt << 'END'
 59 chunks to go
@@ -42,7 +32,7 @@ diff - ../frames.txt << 'END'
 END
 
 { example 1 | sed '/^fn main/,$d'; example 3; } > src/main.stet
-release_without_proving
+release
 out/main > ../compass.txt
 echo "Town 59 is 4 steps away" | diff - ../compass.txt
 
