@@ -1,5 +1,8 @@
 // The rules of NOTES.md that are about a whole world, or that compare several calls. Each is proved
 // for any world, whatever has been done to it.
+//
+// A law that has a `proved require` mustn't be `pub`. Each importer's release would then prove
+// World's claims again at its own types, though it never calls the law.
 
 part of world
 
@@ -43,7 +46,7 @@ pub proof fn a_ready_area_has_ready_parts<Tile: Owned, Thing: Owned>(
 }
 
 // Asking again for an area that's ready succeeds, makes nothing and leaves it ready.
-pub fn a_ready_area_stays_ready<Tile: Owned, Thing: Owned>(
+fn a_ready_area_stays_ready<Tile: Owned, Thing: Owned>(
   edit world: World<Tile, Thing>,
   viewer: Viewer,
   area: Area,
@@ -108,7 +111,7 @@ pub fn viewers_differ<Tile: Owned, Thing: Owned>(
 
 // Two worlds with the same layers give the same view of an area, whatever each has visited or
 // released. The second may have more layers, which were added at any time.
-pub fn history_is_ignored<Tile: Owned, Thing: Owned>(
+fn history_is_ignored<Tile: Owned, Thing: Owned>(
   edit a: World<Tile, Thing>,
   in_a: Viewer,
   edit b: World<Tile, Thing>,
@@ -152,7 +155,7 @@ pub proof fn seeds_ignore_the_rest<Tile: Owned, Thing: Owned>(
 
 // A viewer finds just those features of the whole endless layer that overlap its area. So none is
 // lost at a seam, and any two viewers agree on a feature that touches both of their areas.
-pub fn features_seen<Tile: Owned, Thing: Owned + Copy>(
+fn features_seen<Tile: Owned, Thing: Owned + Copy>(
   edit world: World<Tile, Thing>,
   viewer: Viewer,
   area: Area,
@@ -178,7 +181,7 @@ pub fn features_seen<Tile: Owned, Thing: Owned + Copy>(
 
 // The answer is the nearest of the whole endless layer, and not just of the view. There's an answer
 // whenever the layer has a feature whose square the view may read.
-pub fn nearest_seen<Tile: Owned, Thing: Owned + Copy>(
+fn nearest_seen<Tile: Owned, Thing: Owned + Copy>(
   edit world: World<Tile, Thing>,
   viewer: Viewer,
   area: Area,
@@ -215,7 +218,7 @@ pub fn nearest_seen<Tile: Owned, Thing: Owned + Copy>(
 
 // Whoever looks at a settled layer, and wherever, no feature that's seen beats another that's seen.
 // Under the default rule, no two of them overlap.
-pub fn rivals_are_never_both_seen<Tile: Owned, Thing: Owned + Copy>(
+fn rivals_are_never_both_seen<Tile: Owned, Thing: Owned + Copy>(
   edit world: World<Tile, Thing>,
   one: Viewer,
   here: Area,
