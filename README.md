@@ -217,8 +217,10 @@ Where the proofs stop:
   as an overflow. They say nothing of time.
 - Where a margin passes the edge, they leave out what chunks that lie wholly past it would read. That
   this changes nothing is only tested.
-- They're checked at the tile and feature types of this package's own code and its demo, and not at
-  yours. Your release doesn't prove them again.
+- They're checked at the tile and feature types of this package's own code and its demo, and at an item
+  that can hold other items or a whole world, but not at yours. If your program has no claims, its
+  release proves none of them again. If it has one about a world or a view, or a record that holds one,
+  its release may prove them again at your types, which can take a minute or two the first time.
 - core/world_laws.stet has the rules that compare calls, and the others are claims in core/world.stet,
   core/watch.stet, core/plan.stet, core/stages.stet, core/need.stet, core/geometry.stet and
   core/view.stet.
@@ -232,6 +234,8 @@ Only tested:
 - A look is only refused as `:beyond_edge` at the edge, and nothing overflows there or at the largest
   sizes. A layer or a viewer is only refused for a bad name or a bad read.
 - A copy of a world accepts the viewers that it had, and an importer can key a Map by viewers.
+- A game releases if its tiles or features hold their own kind, a tree of JSON or a whole world, with or
+  without a claim of its own.
 - A new layer that's put in ahead of others doesn't change them.
 - Settling and searching stay quick with 160,000 features in a chunk, even if they're long, piled up
   or mixed with vast ones.

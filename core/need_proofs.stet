@@ -1,4 +1,5 @@
-// Why counting by bands gives a plan's need, and why that's its number of chunks.
+// Why counting by bands gives a plan's need, and why that's its number of chunks. Any plan
+// that code can hold has at most 2^56 stages, so a ChunkId can name each of them.
 
 part of need
 
@@ -16,7 +17,7 @@ proof fn band_adds(blocks: [Area], top: Int, bottom: Int) {
 
 // A plan's need is the size of any list that has each of its chunks once.
 pub proof fn need_counts_each_once(plan: Plan, ids: [ChunkId]) {
-  require is_within_edge(plan), lists_once(ids, plan)
+  require is_within_edge(plan), lists_once(ids, plan), plan.size <= 1 << 56
 
   claim need_of(plan) == ids.size
 
@@ -28,7 +29,7 @@ spec fn lists_once(ids: [ChunkId], plan: Plan) -> Bool {
 }
 
 proof fn stages_count(plan: Plan, ids: [ChunkId], end: Int) {
-  require is_within_edge(plan), lists_once(ids, plan), 0 <= end <= plan.size
+  require is_within_edge(plan), lists_once(ids, plan), 0 <= end <= plan.size <= 1 << 56
 
   decreases end
 
@@ -39,7 +40,7 @@ proof fn stages_count(plan: Plan, ids: [ChunkId], end: Int) {
   rows_count(plan, ids, end - 1, edge)
 }
 
-proof fn rows_count(plan: Plan, ids: [ChunkId], stage: Int, end: Int) {
+proof fn rows_count(plan: Plan, ids: [ChunkId], stage: Size, end: Int) {
   require is_within_edge(plan), lists_once(ids, plan), 0 <= stage < plan.size, -edge <= end <= edge
 
   decreases end + edge
@@ -51,7 +52,7 @@ proof fn rows_count(plan: Plan, ids: [ChunkId], stage: Int, end: Int) {
   row_counts(plan, ids, stage, end - 1, edge)
 }
 
-proof fn row_counts(plan: Plan, ids: [ChunkId], stage: Int, y: Int, end: Int) {
+proof fn row_counts(plan: Plan, ids: [ChunkId], stage: Size, y: Int, end: Int) {
   require is_within_edge(plan), lists_once(ids, plan), 0 <= stage < plan.size
   require -edge <= y < edge, -edge <= end <= edge
 
@@ -68,7 +69,7 @@ proof fn row_counts(plan: Plan, ids: [ChunkId], stage: Int, y: Int, end: Int) {
 
 // A plan needs no more chunks than one that has all of them. Either may have more stages.
 pub proof fn a_part_needs_no_more(part: Plan, whole: Plan) {
-  require is_part_of(part, whole)
+  require is_part_of(part, whole), part.size <= 1 << 56
 
   claim need_of(part) <= need_of(whole)
 
@@ -76,7 +77,7 @@ pub proof fn a_part_needs_no_more(part: Plan, whole: Plan) {
 }
 
 proof fn stages_need_no_more(part: Plan, whole: Plan, end: Int) {
-  require is_part_of(part, whole), end >= 0
+  require is_part_of(part, whole), part.size <= 1 << 56, end >= 0
   decreases end
 
   claim need_of(part[..min(end, part.size)]) <= need_of(whole[..min(end, whole.size)])
@@ -86,7 +87,7 @@ proof fn stages_need_no_more(part: Plan, whole: Plan, end: Int) {
   if end <= part.size { rows_need_no_more(part, whole, end - 1, edge) }
 }
 
-proof fn rows_need_no_more(part: Plan, whole: Plan, stage: Int, end: Int) {
+proof fn rows_need_no_more(part: Plan, whole: Plan, stage: Size, end: Int) {
   require is_part_of(part, whole), 0 <= stage < part.size, -edge <= end <= edge
   decreases end + edge
 
@@ -97,7 +98,7 @@ proof fn rows_need_no_more(part: Plan, whole: Plan, stage: Int, end: Int) {
   row_needs_no_more(part, whole, stage, end - 1, edge)
 }
 
-proof fn row_needs_no_more(part: Plan, whole: Plan, stage: Int, y: Int, end: Int) {
+proof fn row_needs_no_more(part: Plan, whole: Plan, stage: Size, y: Int, end: Int) {
   require is_part_of(part, whole), 0 <= stage < part.size, -edge <= y < edge, -edge <= end <= edge
   decreases end + edge
 

@@ -1,11 +1,11 @@
 // A world's layers, as the stages that make their chunks. Nothing here changes when a viewer looks.
 
-part stages_proofs, features_proofs
+part stages_proofs, lineage_proofs, features_proofs
 
 import ./chunk { Chunk, chunk_at, layer_seed }
 import ./feature_set { FeatureSet }
 import ./features { Feature, Placed, are_own, are_placed, has_distinct_ids, place }
-import ./geometry { Area, ChunkSize, Distance, Point, is_square, steps_to }
+import ./geometry { Area, ChunkSize, Distance, Point, is_before, is_square, steps_to }
 import ./grid { Grid, same_cells }
 import ./layers { Kind, Read, is_each_once }
 import ./plan { ChunkId, Input, Outline, is_made_from, is_read, reads_only_earlier }
@@ -122,6 +122,7 @@ pub fn Stages.make(self, id: ChunkId, store: Store<Content<Tile, Thing>>) -> Con
   }
 
   prove yields(@all[id.stage], outline, id.position, earlier, content)
+  proof @unfold_right(id, content)
   content
 }
 

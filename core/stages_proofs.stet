@@ -3,23 +3,15 @@
 
 part of stages
 
-// Whether this is what a chunk's job makes of some view whose chunks are all right in their turn.
+// Whether this is what a chunk's job makes of some view whose chunks are all right in their turn,
+// as `unfold_right` shows. It can't be defined that way, since the prover refuses a recursion
+// inside an `any` once a user's tile or feature type holds its own kind.
 pub spec fn Stages.is_right(self, id: ChunkId, content: Content<Tile, Thing>) -> Bool {
   opaque
 
-  decreases id.stage
-
   claim if result { @fits(id, content) }
 
-  @fits(id, content) and any earlier: View<Tile, Thing> {
-    @makes(id, earlier, content) and every i, input in @outlines[id.stage].inputs {
-      every position: Point {
-        if earlier.windows[i].chunks.cell(position) is some(source) {
-          @is_right(ChunkId { stage: input.stage, position }, source.value)
-        }
-      }
-    }
-  }
+  any lineage: Lineage<Tile, Thing> { @explains(lineage) and lineage.has(id, content) }
 }
 
 pub spec fn Stages.can_make(self, id: ChunkId) -> Bool {
@@ -88,14 +80,6 @@ pub spec fn Stages.grows_into(self, other: Stages<Tile, Thing>) -> Bool {
   }
 }
 
-// `is_right`, in terms of `shows`.
-proof fn Stages.unfold_right(self, id: ChunkId, content: Content<Tile, Thing>) {
-  claim @is_right(id, content)
-    == (@fits(id, content) and any earlier: View<Tile, Thing> {
-      @makes(id, earlier, content) and @shows(@outlines[id.stage].inputs, earlier)
-    })
-}
-
 // Adding layers never changes what's right for the earlier ones.
 pub proof fn Stages.stays_right(
   self,
@@ -108,6 +92,8 @@ pub proof fn Stages.stays_right(
 
   claim later.is_right(id, content)
 
+  @unfold_right(id, content)
+  later.unfold_right(id, content)
   inputs = @outlines[id.stage].inputs
   prove every earlier: View<Tile, Thing> {
     if @makes(id, earlier, content) and @shows(inputs, earlier) {
@@ -201,6 +187,7 @@ proof fn Stages.never_made(self, id: ChunkId, earlier: View<Tile, Thing>) {
 
   inputs = @outlines[id.stage].inputs
   prove every content: Content<Tile, Thing> { not @is_right(id, content) } by {
+    @unfold_right(id, content)
     prove every other: View<Tile, Thing> {
       not (@makes(id, other, content) and @shows(inputs, other))
     } by {
