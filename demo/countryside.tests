@@ -62,3 +62,38 @@ test "asking for the nearest village makes no chunk, and needs the layer to be d
   roads_only = world.look(world.add_viewer([roads.within(0)]), area)
   expect roads_only.nearest(villages, Point { x: 0, y: 0 }) fails :undeclared_read("villages")
 }
+
+const readme: [u8] = embed "../README.md"
+
+// Returns the number that follows some words in README.md, so that its advice is what's tested.
+fn advised(before: Str) -> Int {
+  words = readme.utf8_lossy().words().map(word => copy word).join(" ")
+  rest = words.cut_text(before).1 else panic("README.md doesn't say {before}")
+  rest.words().first()?.to_int() else panic("README.md has no number after {before}")
+}
+
+// Walks as README.md advises, and checks that no look makes a chunk. Returns the most chunks that
+// came in at once.
+fn walk(start: Point, dx: Int, dy: Int) -> Int {
+  budget = advised("16 tiles ahead and a budget of")
+  var world = new_world(1), missing = 0, most = 0
+  camera = add_camera(edit world, 32)
+  while world.prepare(camera, Area(start.x, start.y, 96, 40).grown(16), budget) > 0 {}
+
+  for t in 0..=1000 {
+    screen = Area(start.x + t * dx, start.y + t * dy, 96, 40)
+    wanted_before = world.chunks_made + missing
+    missing = world.prepare(camera, screen.grown(16), budget)
+    made = world.chunks_made
+    most = max(most, made + missing - wanted_before)
+    _ = world.look(camera, screen)
+    expect world.chunks_made == made
+  }
+
+  most
+}
+
+test "README.md's budget keeps up with a walk up and to the left" {
+  set_time_limit(120s)
+  expect walk(Point { x: 0, y: 0 }, -1, -1) == 470
+}
