@@ -93,7 +93,16 @@ fn walk(start: Point, dx: Int, dy: Int) -> Int {
   most
 }
 
-test "README.md's budget keeps up with a walk up and to the left" {
+test "README.md's budget keeps up in every direction, and its figure is the most that come in" {
   set_time_limit(120s)
-  expect walk(Point { x: 0, y: 0 }, -1, -1) == 470
+  var most = 0
+  Area(-1, -1, 3, 3).each(step => most = max(most, walk(Point { x: 0, y: 0 }, step.x, step.y)))
+  expect most == advised("brings in up to")
+}
+
+// The seams repeat every 192 tiles. These are the starts from which most are crossed at once.
+test "README.md's advice holds from the worst start for each diagonal" {
+  set_time_limit(120s)
+  (y, dx, dy) = each((0, -1, -1), (152, -1, 1), (96, 1, -1), (56, 1, 1))
+  expect walk(Point { x: 0, y }, dx, dy) == advised("brings in up to")
 }
