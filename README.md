@@ -73,9 +73,10 @@ fn main() {
 
 - **The budget** is the most chunks that one call may make. Divide the time that a frame can spare by
   the time of your slowest chunk. To keep up, it has to cover the chunks that crossing a seam brings in,
-  in the frames that it takes to get from the prepared area's side to the screen's. The demo's
-  countryside brings in up to 207 at once, so at a tile a frame, 16 tiles ahead and a budget of 16 are
-  enough. If preparing falls behind, the look makes the rest, and shows the same.
+  in the frames that it takes to get from the prepared area's side to the screen's. Allow for a diagonal,
+  which can cross two seams at once. On a screen of 96 by 40, the demo's countryside brings in up to 470
+  at once. So for a straight walk at a tile a frame, in any of the eight directions, 16 tiles ahead and
+  a budget of 32 are enough. If preparing falls behind, the look makes the rest, and shows the same.
 - **The margin** is in tiles from where the viewer last looked. Make it how far ahead you prepare, plus
   how far a player may turn back with nothing being made again. A wider one holds more memory, and the
   limit doesn't bound that. It makes no chunk, takes none from other viewers, and doesn't widen what a
