@@ -1,3 +1,4 @@
+import random
 import ./features { FeatureId }
 
 type Small = Int where -8 <= it <= 8
@@ -53,4 +54,40 @@ test "the nearest is the one that a scan of every feature finds" (
 
   expect found.map(best => (best.distance, -best.feature.priority, -best.feature.id.index))
     == expected
+}
+
+type Bits = Int where 0 <= it <= 24
+
+// The features of one family have each side at about the same distance from the origin.
+data Family { left: Spread, top: Spread, right: Spread, bottom: Spread, stops_at: Edge }
+data Spread { least: Bits, range: Bits }
+type Edge = left | top | right | bottom
+
+fn Spread.draw(self, edit rng: random.Rng) -> Int { (1 << @least) + rng.below(1 << @range) }
+
+// Returns an area that's wholly beyond one edge of the origin's tile.
+fn Family.draw(self, edit rng: random.Rng) -> Area {
+  (left, top) = (-@left.draw(edit rng), -@top.draw(edit rng))
+  (right, bottom) = (@right.draw(edit rng), @bottom.draw(edit rng))
+  match @stops_at {
+    :left => Area { left: left - right, top, right: -right, bottom }
+    :top => Area { left, top: top - bottom, right, bottom: -bottom }
+    :right => Area { left: -left, top, right: right - left, bottom }
+    :bottom => Area { left, top: -top, right, bottom: bottom - top }
+  }
+}
+
+// A search goes into just the runs whose bounds it overlaps. So this is its cost, with no clock.
+test "a search of a gap in any crowd goes into few runs" (families: [Family; 4], seed: u64) {
+  side = 64
+  var rng = random.new(seed), features = List<Frozen<Placed<Int>>>()
+  origin = Point { x: 0, y: 0 }
+  for index in 0..side * side {
+    (id, area) = (FeatureId { owner: origin, index }, families[index % 4].draw(edit rng))
+    features.push(Frozen.of(Placed { id, seed: 0, anchor: origin, area, priority: 0, thing: 0 }))
+  }
+
+  set = FeatureSet.new(features)
+  expect set.overlapping(Area.around(origin, 0)).is_empty()
+  expect set.runs.count(run => run.bounds.has(origin)) <= 4 * side
 }
