@@ -1,5 +1,6 @@
 // One chunk's features, arranged so that a search passes over most of those that it doesn't want.
 
+import ./arrange { arrange }
 import ./features {
   Nearest, Placed, has_distinct_ids, has_no_repeats, is_better, outranks, rules_out,
 }
@@ -17,7 +18,7 @@ pub fn FeatureSet.new(take features: List<Frozen<Placed<Thing>>>) -> FeatureSet<
   claim is_permutation(result.all, old features)
   claim if has_distinct_ids(old features) { has_distinct_ids(result.all) }
 
-  features.sort_with((a, b) => is_listed_before(a.area, b.area))
+  arrange(edit features)
   var runs = List<Run>()
   runs.reserve(features.size)
   for at, feature in features {
@@ -50,23 +51,6 @@ fn Run.joined<Thing: Owned>(self, next: Run, features: [Frozen<Placed<Thing>>]) 
     },
     strongest: if is_next_stronger { next.strongest } else { @strongest },
   }
-}
-
-// This order only affects speed. Areas of a like shape go together, so that a long one doesn't
-// widen the bounds of a run of short ones. Those are in Z-order, on a grid of cells of that shape.
-fn is_listed_before(a: Area, b: Area) -> Bool {
-  (x_shift, y_shift) = shape_of(a)
-  if (x_shift, y_shift) != shape_of(b) { return (x_shift, y_shift) < shape_of(b) }
-  (a_x, a_y) = (a.left >> x_shift, a.top >> y_shift)
-  (b_x, b_y) = (b.left >> x_shift, b.top >> y_shift)
-
-  // The coordinate that differs in the higher bit decides.
-  if (a_x ^ b_x).leading_zeros() < (a_y ^ b_y).leading_zeros() { a_x < b_x } else { a_y < b_y }
-}
-
-// Rounds the width and the height down to powers of 16, and returns each as a count of bits.
-fn shape_of(area: Area) -> (Int, Int) {
-  ((area.width().bit_width() - 1).round_down(4), (area.height().bit_width() - 1).round_down(4))
 }
 
 // Returns the features that overlap an area, in no useful order.
