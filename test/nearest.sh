@@ -6,4 +6,11 @@ scratch=$(mktemp -d)
 trap 'rm -rf "$scratch"' EXIT
 stet build bench/nearest.stet -o "$scratch/nearest" > /dev/null
 "$scratch/nearest" > "$scratch/totals.txt"
-echo "160000 features, 123750 steps" | diff - "$scratch/totals.txt"
+diff - "$scratch/totals.txt" << 'END'
+20000 chunks, 160000 features, 123750 steps, 5625 listed
+10000 chunks, 160000 features, 123750 steps, 5625 listed
+13456 chunks, 160000 features, 123750 steps, 5625 listed
+26896 chunks, 160000 features, 123750 steps, 5625 listed
+26896 chunks, 160001 features, 123744 steps, 5626 listed
+anchored at (-16, -16), 0 steps away
+END
