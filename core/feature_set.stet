@@ -8,7 +8,13 @@ import ./geometry { Area, Point, steps_to }
 
 // Neighbors are mostly close together in the list, and a run of them ends at each feature. The runs
 // nest as a binary tree does, so a search that goes backward can skip a long one in a single step.
-pub type FeatureSet<Thing: Owned> { pub readonly all: List<Frozen<Placed<Thing>>>, runs: List<Run> }
+pub type FeatureSet<Thing: Owned> {
+  pub readonly all: List<Frozen<Placed<Thing>>>,
+  // This is none if there are no features.
+  pub readonly bounds: Area?,
+  runs: List<Run>,
+}
+  claim every feature in @all { @bounds is some(bounds) and bounds.covers(feature.area) }
   claim @runs.size == @all.size and are_runs_of(@runs, @all) and are_nested(@runs)
 
 // No feature of a run goes outside its bounds, or outranks the one at the index of its strongest.
@@ -19,11 +25,12 @@ pub fn FeatureSet.new(take features: List<Frozen<Placed<Thing>>>) -> FeatureSet<
   claim if has_distinct_ids(old features) { has_distinct_ids(result.all) }
 
   arrange(edit features)
-  var runs = List<Run>()
+  var runs = List<Run>(), bounds: Area? = none
   runs.reserve(features.size)
   for at, feature in features {
     invariant runs.size == at and are_runs_of(runs, features) and are_nested(runs)
 
+    bounds = feature.area.joined(bounds else feature.area)
     var run = Run { start: at, bounds: feature.area, strongest: at }
 
     // A run takes in the two before it if they're equally long.
@@ -36,19 +43,14 @@ pub fn FeatureSet.new(take features: List<Frozen<Placed<Thing>>>) -> FeatureSet<
     runs.push(run)
   }
 
-  FeatureSet { all: features, runs }
+  FeatureSet { all: features, bounds, runs }
 }
 
 fn Run.joined<Thing: Owned>(self, next: Run, features: [Frozen<Placed<Thing>>]) -> Run {
   is_next_stronger = outranks(features[next.strongest], features[@strongest])
   Run {
     start: @start,
-    bounds: Area {
-      left: min(@bounds.left, next.bounds.left),
-      top: min(@bounds.top, next.bounds.top),
-      right: max(@bounds.right, next.bounds.right),
-      bottom: max(@bounds.bottom, next.bounds.bottom),
-    },
+    bounds: @bounds.joined(next.bounds),
     strongest: if is_next_stronger { next.strongest } else { @strongest },
   }
 }
@@ -92,8 +94,6 @@ pub fn FeatureSet.any_rival(
 
   var end = @all.size
   while @find_last(feature.area, feature.priority, end) is some(at) {
-    invariant 0 <= end <= @all.size
-
     if passes(@all[at]) { return true }
     end = at
   }

@@ -95,6 +95,16 @@ internal fn Area.shared_with(self, other: Area) -> Area? {
   }
 }
 
+// Returns the smallest area that covers both.
+internal fn Area.joined(self, other: Area) -> Area {
+  Area {
+    left: min(@left, other.left),
+    top: min(@top, other.top),
+    right: max(@right, other.right),
+    bottom: max(@bottom, other.bottom),
+  }
+}
+
 // Returns the area with a margin added on every side.
 pub fn Area.grown(self, margin: Distance) -> Area {
   claim @left - result.left == margin and result.right - @right == margin

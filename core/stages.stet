@@ -155,14 +155,7 @@ fn Stages.window(
       else panic("the plan has every chunk that's read")
   })
 
-  Window {
-    layer: stage.layer,
-    kind: stage.job.kind(),
-    distance: input.distance,
-    chunk_size: outline.chunk_size,
-    reach: outline.reach,
-    chunks,
-  }
+  Window(stage.layer, stage.job.kind(), input.distance, outline.chunk_size, outline.reach, chunks)
 }
 
 pub fn Stage.is_named(self, layer: Str, kind: Kind) -> Bool {

@@ -1,6 +1,7 @@
 // The only way to read a world, for generators and viewers alike. A view holds just the chunks that
 // were declared, and so it can't reveal what else happens to be loaded.
 
+import ./extents { Extents }
 import ./feature_set { FeatureSet }
 import ./features { Nearest, Placed, has_distinct_ids, has_no_repeats, outranks, rules_out }
 import ./geometry {
@@ -15,19 +16,64 @@ import ./problem { Problem }
 pub type Content<Tile: Owned, Thing: Owned> = tiles(Grid<Tile>) | features(FeatureSet<Thing>)
 
 // The part of one layer that a view may read. Its chunks are indexed by their positions.
-pub data Window<Tile: Owned, Thing: Owned> {
-  layer: Text,
-  kind: Kind,
-  distance: Distance,
-  chunk_size: ChunkSize,
-  reach: Distance,
-  chunks: Grid<Frozen<Content<Tile, Thing>>>,
+pub type Window<Tile: Owned, Thing: Owned> {
+  pub readonly layer: Text,
+  pub readonly kind: Kind,
+  pub readonly distance: Distance,
+  pub readonly chunk_size: ChunkSize,
+  pub readonly reach: Distance,
+  pub readonly chunks: Grid<Frozen<Content<Tile, Thing>>>,
+  extents: Extents,
 }
+  // The extents follow from the chunks, so two windows with the same chunks are the same.
+  claim extents_of(@chunks, @chunk_size, @reach) returns _
+    and identical(@extents, extents_of(@chunks, @chunk_size, @reach))
+
+  claim allows_for(@extents, @chunks)
 
 // A view shares its chunks with the world, and stays as it is whatever the world does later.
 pub type View<Tile: Owned, Thing: Owned> {
   pub readonly area: Area,
   internal readonly windows: List<Window<Tile, Thing>>,
+}
+
+pub fn Window.new(
+  layer: Str,
+  kind: Kind,
+  distance: Distance,
+  chunk_size: ChunkSize,
+  reach: Distance,
+  take chunks: Grid<Frozen<Content<Tile, Thing>>>,
+) -> Window<Tile, Thing> {
+  extents = extents_of(chunks, chunk_size, reach)
+  Window { layer, kind, distance, chunk_size, reach, chunks, extents }
+}
+
+fn extents_of<Tile: Owned, Thing: Owned>(
+  chunks: Grid<Frozen<Content<Tile, Thing>>>,
+  chunk_size: ChunkSize,
+  reach: Distance,
+) -> Extents {
+  claim allows_for(result, chunks)
+
+  Extents.new(chunks.area, reach / chunk_size, position => bounds_at(chunks, position))
+}
+
+fn bounds_at<Tile: Owned, Thing: Owned>(
+  chunks: Grid<Frozen<Content<Tile, Thing>>>,
+  position: Point,
+) -> Area? {
+  claim if chunks.cell(position) is some(content) {
+    every feature in content.value.all_features() {
+      result is some(bounds) and bounds.covers(feature.area)
+    }
+  }
+
+  if chunks.area.has(position) and chunks.at(position) is :features(set) {
+    set.bounds
+  } else {
+    none
+  }
 }
 
 pub fn view_of<Tile: Owned, Thing: Owned>(
@@ -106,22 +152,29 @@ pub fn View.features(self, layer: FeatureLayer, area: Area) -> List<read Placed<
   found
 }
 
+// Returns the positions of the chunks that a search of an area has to try.
+fn Window.owners_near(self, area: Area) -> List<Point> {
+  claim result.all_distinct(owner => owner)
+  claim every owner in result { can_reach(owner, @chunk_size, @reach, area) }
+  claim every owner: Point {
+    if @has_any_in(owner, area) { result.has(owner) }
+  }
+
+  @extents.find(chunks_reaching(area, @chunk_size, @reach), area)
+}
+
 // Returns the features that overlap an area, chunk by chunk.
 fn Window.overlapping(self, area: Area) -> List<read Placed<Thing>> {
   from self
 
   claim if @is_sound() { @finds(area, result) and has_no_repeats(result) }
 
-  owners = chunks_reaching(area, @chunk_size, @reach)
+  owners = @owners_near(area)
   var found = List<read Placed<Thing>>()
-  for y in owners.top..owners.bottom + 1 {
-    invariant if @is_sound() { @has_found(area, found, owners, owners.left, y) }
+  for done, owner in owners {
+    invariant if @is_sound() { @has_found(area, found, owners[..done]) }
 
-    for x in owners.left..owners.right + 1 {
-      invariant if @is_sound() { @has_found(area, found, owners, x, y) }
-
-      found.append(@features_of(Point { x, y }).overlapping(area))
-    }
+    found.append(@features_of(owner).overlapping(area))
   }
 
   found
@@ -180,22 +233,13 @@ fn Window.nearest(self, point: Point, radius: Int) -> Nearest<Thing>? {
     every owner: Point { @has_no_better(owner, result, point, radius) }
   }
 
-  owners = chunks_reaching(square_around(point, radius), @chunk_size, @reach)
+  owners = @owners_near(square_around(point, radius))
   var best: Nearest<Thing>? = none
-  for y in owners.top..owners.bottom + 1 {
+  for done, owner in owners {
     invariant @may_offer(best, point, radius)
-    invariant every owner: Point {
-      if is_before(owner, owners, owners.left, y) { @has_no_better(owner, best, point, radius) }
-    }
+    invariant every each in owners[..done] { @has_no_better(each, best, point, radius) }
 
-    for x in owners.left..owners.right + 1 {
-      invariant @may_offer(best, point, radius)
-      invariant every owner: Point {
-        if is_before(owner, owners, x, y) { @has_no_better(owner, best, point, radius) }
-      }
-
-      best = @features_of(Point { x, y }).nearest(point, radius, best)
-    }
+    best = @features_of(owner).nearest(point, radius, best)
   }
 
   best
@@ -319,22 +363,13 @@ pub spec fn Window.finds(self, area: Area, found: [read Placed<Thing>]) -> Bool 
     and every owner: Point { is_searched(@features_at(owner), area, found) }
 }
 
-// What a search has found by the time that it gets to the chunk at (x, y).
-spec fn Window.has_found(
-  self,
-  area: Area,
-  found: [read Placed<Thing>],
-  owners: Area,
-  x: Int,
-  y: Int,
-) -> Bool {
+// What a search has found once it has tried these chunks.
+spec fn Window.has_found(self, area: Area, found: [read Placed<Thing>], owners: [Point]) -> Bool {
   has_no_repeats(found)
     and every each in found {
-      each.area.overlaps(area) and @has(each) and is_before(each.id.owner, owners, x, y)
+      each.area.overlaps(area) and @has(each) and owners.has(each.id.owner)
     }
-    and every owner: Point {
-      if is_before(owner, owners, x, y) { is_searched(@features_at(owner), area, found) }
-    }
+    and every owner in owners { is_searched(@features_at(owner), area, found) }
 }
 
 spec fn is_searched<Thing: Owned>(
@@ -374,6 +409,27 @@ spec fn Window.has_no_better(
   radius: Int,
 ) -> Bool {
   every feature in @features_at(owner) { rules_out(best, feature, point, radius) }
+}
+
+// Whether a chunk is within reach of an area, and has a feature there.
+pub spec fn Window.has_any_in(self, owner: Point, area: Area) -> Bool {
+  can_reach(owner, @chunk_size, @reach, area)
+    and @features_at(owner).any(feature => feature.area.overlaps(area))
+}
+
+// Whether the extents rule out no chunk that has a feature in an area.
+spec fn allows_for<Tile: Owned, Thing: Owned>(
+  extents: Extents,
+  chunks: Grid<Frozen<Content<Tile, Thing>>>,
+) -> Bool {
+  every position: Point {
+    every area: Area {
+      if chunks.cell(position) is some(content)
+          and content.value.all_features().any(feature => feature.area.overlaps(area)) {
+        extents.allows(position, area, 0)
+      }
+    }
+  }
 }
 
 // Whether the window has just the chunks that can reach within its distance of an area.

@@ -29,7 +29,7 @@ fn window_of(
   make: fn(Chunk) -> Content<Point, Text>,
 ) -> Window<Point, Text> {
   chunks = Grid.new(Area(-2, -2, 5, 5), position => Frozen.of(make(chunk_at(position, 10, 0))))
-  Window { layer, kind, distance: 2, chunk_size: 10, reach: 1, chunks }
+  Window(layer, kind, distance: 2, chunk_size: 10, reach: 1, chunks: chunks)
 }
 
 test "tiles are read across the seams" {

@@ -1,0 +1,158 @@
+// Where a window's features really are, so that a search needn't try every chunk that a long reach
+// allows.
+
+import ./geometry { Area, Point, chunk_of, chunks_under, ground_of, is_before }
+import ./grid { Grid }
+
+// A block is this many cells wide.
+const block_size = 4
+
+// The first level has the bounds of the features in each block of chunks, and each of the others
+// has those in each block of the level before. A short reach needs no levels.
+pub type Extents { levels: List<Grid<Area?>> }
+  claim every level in 1..@levels.size { encloses(@levels[level], @levels[level - 1]) }
+
+// The reach is in chunks. There are enough levels that it's less than two cells of the last.
+pub fn Extents.new(chunks: Area, reach: Int, bounds_of: fn(Point) -> Area?) -> Extents {
+  claim every chunk: Point {
+    every area: Area {
+      if chunks.has(chunk) and bounds_of(chunk) is some(bounds) and bounds.overlaps(area) {
+        result.allows(chunk, area, 0)
+      }
+    }
+  }
+
+  if reach < 2 { return Extents { levels: [] } }
+  var levels: List<Grid<Area?>> = [in_blocks(chunks, bounds_of)], span = reach / block_size
+  while span >= 2 {
+    decreases span
+
+    last = levels[levels.size - 1]
+    blocks = in_blocks(last.area, cell => bounds_at(last, cell))
+    levels.push(blocks)
+    span /= block_size
+  }
+
+  Extents { levels }
+}
+
+fn in_blocks(cells: Area, bounds_of: fn(Point) -> Area?) -> Grid<Area?> {
+  claim every cell: Point {
+    if cells.has(cell) { is_inside(bounds_of(cell), block_around(result, cell)) }
+  }
+
+  Grid.new(chunks_under(cells, block_size), block => joined(try cells_of(block, cells), bounds_of))
+}
+
+fn joined(cells: Area, bounds_of: fn(Point) -> Area?) -> Area? {
+  claim every cell: Point {
+    if cells.has(cell) { is_inside(bounds_of(cell), result) }
+  }
+
+  var all: Area? = none
+  for y in cells.top..=cells.bottom {
+    for x in cells.left..=cells.right {
+      invariant every cell: Point {
+        if is_before(cell, cells, x, y) { is_inside(bounds_of(cell), all) }
+      }
+
+      if bounds_of(Point { x, y }) is some(bounds) { all = bounds.joined(all else bounds) }
+    }
+  }
+
+  all
+}
+
+// Returns those of some chunks whose features may overlap an area. At the later levels, it does the
+// same for blocks.
+// allow(deep-input): Each level takes in four times the reach of the last, so there are 30 at most.
+pub fn Extents.find(self, among: Area, area: Area, level: Size = 0) -> List<Point> {
+  decreases @levels.size - level
+
+  claim terminates
+  claim result.all_distinct(cell => cell)
+  claim every cell: Point {
+    result.has(cell) == (among.has(cell) and @allows(cell, area, level))
+  }
+
+  var found = List<Point>()
+  if level >= @levels.size {
+    add_points(among, edit found)
+    return found
+  }
+
+  blocks = @find(chunks_under(among, block_size), area, level + 1)
+  for done, block in blocks {
+    invariant found.all_distinct(cell => cell)
+    invariant every cell: Point {
+      found.has(cell)
+        == (among.has(cell)
+          and @allows(cell, area, level)
+          and blocks[..done].has(chunk_of(cell, block_size)))
+    }
+
+    if touches(@levels[level], block, area) and cells_of(block, among) is some(cells) {
+      add_points(cells, edit found)
+    }
+  }
+
+  found
+}
+
+fn touches(blocks: Grid<Area?>, block: Point, area: Area) -> Bool {
+  bounds_at(blocks, block) is some(bounds) and bounds.overlaps(area)
+}
+
+fn bounds_at(blocks: Grid<Area?>, block: Point) -> Area? {
+  claim result == (blocks.cell(block) else none)
+
+  if blocks.area.has(block) { blocks.at(block) } else { none }
+}
+
+// Returns those of some cells that are in a block.
+fn cells_of(block: Point, among: Area) -> Area? {
+  claim every cell: Point {
+    (result is some(cells) and cells.has(cell))
+      == (among.has(cell) and chunk_of(cell, block_size) == block)
+  }
+
+  ground_of(Area.between(block, block), block_size).shared_with(among)
+}
+
+fn add_points(area: Area, edit points: List<Point>) {
+  spec are_new = (old points).all_distinct(point => point)
+    and every point in old points { not area.has(point) }
+
+  claim if are_new { points.all_distinct(point => point) }
+  claim every point: Point {
+    points.has(point) == ((old points).has(point) or area.has(point))
+  }
+
+  for y in area.top..area.bottom + 1 {
+    invariant every point: Point {
+      points.has(point) == ((old points).has(point) or is_before(point, area, area.left, y))
+    }
+
+    for x in area.left..area.right + 1 { points.push(Point { x, y }) }
+  }
+}
+
+// Whether a cell may have a feature in an area, going by the bounds of its block.
+pub spec fn Extents.allows(self, cell: Point, area: Area, level: Size) -> Bool {
+  level >= @levels.size
+    or (block_around(@levels[level], cell) is some(bounds) and bounds.overlaps(area))
+}
+
+spec fn block_around(blocks: Grid<Area?>, cell: Point) -> Area? {
+  blocks.cell(chunk_of(cell, block_size)) else none
+}
+
+spec fn is_inside(inner: Area?, outer: Area?) -> Bool {
+  if inner is some(part) { outer is some(whole) and whole.covers(part) } else { true }
+}
+
+spec fn encloses(blocks: Grid<Area?>, cells: Grid<Area?>) -> Bool {
+  every cell: Point {
+    is_inside(cells.cell(cell) else none, block_around(blocks, cell))
+  }
+}
