@@ -99,6 +99,29 @@ pub fn Extents.find(self, among: Area, area: Area, level: Size = 0) -> List<Poin
   found
 }
 
+// Returns the same chunks as `find`, in groups. That's quicker for a search that may stop early.
+pub fn Extents.find_groups(self, among: Area, area: Area) -> List<Area> {
+  claim every chunk: Point {
+    result.any(group => group.has(chunk)) == (among.has(chunk) and @allows(chunk, area, 0))
+  }
+
+  first = @levels.first() else return [among]
+  blocks = @find(chunks_under(among, block_size), area, 1)
+  var groups = List<Area>()
+  for done, block in blocks {
+    invariant every chunk: Point {
+      groups.any(group => group.has(chunk))
+        == (among.has(chunk)
+          and @allows(chunk, area, 0)
+          and blocks[..done].has(chunk_of(chunk, block_size)))
+    }
+
+    if touches(first, block, area) and cells_of(block, among) is some(group) { groups.push(group) }
+  }
+
+  groups
+}
+
 fn touches(blocks: Grid<Area?>, block: Point, area: Area) -> Bool {
   bounds_at(blocks, block) is some(bounds) and bounds.overlaps(area)
 }

@@ -48,12 +48,24 @@ fn is_beaten<Tile: Owned, Thing: Owned>(
 ) -> Bool {
   claim result == has_victor(feature, proposals, overlap)
 
-  owners = chunks_reaching(feature.area, proposals.chunk_size, proposals.reach)
-  for y in owners.top..owners.bottom + 1 {
-    invariant every owner: Point {
-      if owners.has(owner) and owner.y < y { not beaten_from(owner, feature, proposals, overlap) }
-    }
+  for owners in proposals.groups_near(feature.area) {
+    if is_beaten_from(owners, feature, proposals, overlap) { return true }
+  }
 
+  false
+}
+
+fn is_beaten_from<Tile: Owned, Thing: Owned>(
+  owners: Area,
+  feature: Placed<Thing>,
+  proposals: Window<Tile, Thing>,
+  overlap: Overlap<Thing>,
+) -> Bool {
+  claim result == any owner: Point {
+    owners.has(owner) and beaten_from(owner, feature, proposals, overlap)
+  }
+
+  for y in owners.top..owners.bottom + 1 {
     for x in owners.left..owners.right + 1 {
       invariant every owner: Point {
         if owners.has(owner) and owner.y == y and owner.x < x {

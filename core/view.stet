@@ -163,6 +163,19 @@ fn Window.owners_near(self, area: Area) -> List<Point> {
   @extents.find(chunks_reaching(area, @chunk_size, @reach), area)
 }
 
+// Returns the same chunks in groups, for a search that may stop early.
+pub fn Window.groups_near(self, area: Area) -> List<Area> {
+  claim every owner: Point {
+    if result.any(group => group.has(owner)) {
+      can_reach(owner, @chunk_size, @reach, area)
+    } else {
+      not @has_any_in(owner, area)
+    }
+  }
+
+  @extents.find_groups(chunks_reaching(area, @chunk_size, @reach), area)
+}
+
 // Returns the features that overlap an area, chunk by chunk.
 fn Window.overlapping(self, area: Area) -> List<read Placed<Thing>> {
   from self
