@@ -119,10 +119,27 @@ fn main() {
 - **To be sure of finding a feature that's up to n steps away,** read its layer `within(n)`. That covers
   every point of the chunk or the viewer's area, and points in the middle see further. So a generator
   that catches the failure should also ignore answers beyond n, or its chunks' seams will show.
-- **Asking makes no chunk and changes nothing.** It only searches the chunks that can reach within twice
-  the answer's distance, and skips most features of a crowded one. With a feature close by, that takes
-  about 0.3 us in a view of 160,000. It's slower where a layer's reach spans many chunks, or where
-  thousands of features are piled on the point, and a failure searches out to the view's nearest side.
+- **Asking makes no chunk and changes nothing.** It only searches around the chunks whose features come
+  within twice the answer's distance, and skips most features of a crowded one. With a feature close by,
+  that takes about 0.3 us in a view of 160,000, or 2 us if the layer has a reach of 512 in chunks of 16.
+  A failure searches out to the view's nearest side.
+
+## What's quick, and what isn't
+A chunk of 160,000 features usually settles in under half a second, and asking in it takes from 1 to
+100 us, even if they're long, piled up or mixed with vast ones. A long reach costs an ask little if few
+features use it, as with a rare lake. These are slow:
+- **Many features that each overlap thousands of others.** Listing takes time for each one that it
+  returns, and `:settle_if` asks your function about each stronger one until one clashes. Under any rule
+  that settles, it's also slow if the thousands are weaker, and lie among stronger ones of a like size
+  that just miss. With 50,000 strips that each cross 50,000 such, settling takes half a minute.
+- **A long reach that many features use.** An ask searches each chunk whose features, taken together,
+  span the place. With a lake 1,000 wide in one chunk of 50, that takes 35 us in chunks of 16, and with
+  one in every chunk, 0.5 ms. Scattered or thin features that go as far cost as much as lakes.
+- **Making chunks that are much smaller than a layer's reach or distances,** even if no feature uses
+  them. Each chunk is handed all the chunks that it may read, so the time grows with the fourth power of
+  that ratio. A first look at a layer that settles, with a reach of 1,024, takes under 1 ms in chunks of
+  256. In chunks of 16 the default limit refuses it, but lets through a reach of 512, which takes 2 s,
+  and 784, which takes 10 s or more. `:allow` avoids that, but a layer that reads this one still pays.
 
 ## The calls
 | Call | What it does |
@@ -156,10 +173,7 @@ fn main() {
   you can compare viewers and key a Map by them. Worlds with the same seed and the same name, such as
   a world and its copy, can mistake each other's viewers for their own with no error. So if two worlds
   share a seed, give them different names.
-- **Choose chunks that aren't much smaller than a layer's reach and distances.** Each chunk is handed
-  all the chunks that it may read, so the time grows with the fourth power of that ratio. A first look
-  at a layer with a reach of 1,024 takes under 1 ms in chunks of 256. In chunks of 16 the default
-  limit refuses it, but lets through a reach of 784, which takes a few seconds.
+- **Choose chunks that aren't much smaller than a layer's reach and distances,** or making them is slow.
 - **Size.** The world extends 2^61 tiles from the origin each way, and a look that needs more fails.
 - **A look that needs more chunks than `chunk_limit`** fails at once as `:too_large`. It runs no
   generator and changes nothing. Its need is what `chunks_loaded()` would be afterwards if its viewer
@@ -238,10 +252,12 @@ Only tested:
 - A game releases if its tiles or features hold their own kind, a tree of JSON or a whole world, with or
   without a claim of its own.
 - A new layer that's put in ahead of others doesn't change them.
-- Settling and searching stay quick with 160,000 features in a chunk, even if they're long, piled up
-  or mixed with vast ones.
-- Asking for the nearest feature is quick in such crowds and among 10,000 chunks, and doesn't overflow
-  in a view of the whole world. When it fails, the error names the right layer and areas.
+- Settling, listing and asking for the nearest are quick in a range of crowds of 160,000 features, and a
+  search of a gap in a generated crowd skips nearly all of it. Listing and asking are quick among 26,896
+  chunks with a reach of 512, if one feature uses it or none does.
+- Asking for the nearest doesn't overflow in a view of the whole world. When it fails, the error names
+  the right layer and areas.
+- The budget that's advised above keeps up with the countryside in all eight directions.
 - A look that's too large is refused quickly, however vast it is, and the default limit is 100,000.
 - No chunk is made again while it's in memory, and the two counts of chunks are right.
 
