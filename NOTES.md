@@ -1,11 +1,7 @@
 # Notes
 
 ## Open questions about the spec
-- **What should `view.nearest` do when the view doesn't go far enough to tell?** The ticket doesn't say.
-  The view may have no feature, or a nearer one than its best may lie just past the declared distance.
-  Returning its best would break rule 12, and searching further would break rule 4 or 13. So it fails as
-  `:beyond_distance`, and a caller that expects empty ground catches that. Returning none would be
-  easier to handle, but a generator's answers would then change at its seams with no error.
+None.
 
 ## Rules that must always hold
 1. An area is the same whatever was visited or released before it.
@@ -26,6 +22,9 @@
 12. No surviving feature of the layer, inside the view or outside it, is nearer to a point than the one
     that's returned as its nearest, and none that's as near is stronger.
 13. Asking for the nearest feature makes no chunk, and changes nothing.
+14. When a view doesn't go far enough to tell which feature is nearest, asking fails as a read beyond the
+    declared distance. It never returns its best guess, or none.
+15. Whether a game that builds can be released doesn't hang on the shape of its tile or feature type.
 
 ## Other rules
 - Worlds have two dimensions, with whole-number coordinates and square chunks.
