@@ -82,11 +82,6 @@ proof fn Stages.unfold_right(self, id: ChunkId, content: Content<Tile, Thing>) {
     }
   } by {
     prove @follows_from(lineage, id, content)
-    prove every other: ChunkId {
-      every held: Content<Tile, Thing> {
-        if lineage.has(other, held) { @is_right(other, held) }
-      }
-    }
   }
 
   prove every earlier: View<Tile, Thing> {
@@ -104,13 +99,6 @@ proof fn Stages.unfold_right(self, id: ChunkId, content: Content<Tile, Thing>) {
       }
     } by {
       own = Lineage { chunks: [(id, content)] }
-      prove every other: ChunkId {
-        every held: Content<Tile, Thing> {
-          own.has(other, held) == (other == id and identical(held, content))
-        }
-      }
-
-      prove @follows_from(sources, id, content)
       @add_to(sources, own)
     }
   }
@@ -194,7 +182,6 @@ proof fn Stages.gather_before(self, stage: Size, window: Window<Tile, Thing>, x:
   @gather_before(stage, window, x - 1, y)
   id = ChunkId { stage, position: Point { x: x - 1, y } }
   if window.chunks.cell(id.position) is some(source) {
-    unfold @is_right(id, source.value)
     prove every first: Lineage<Tile, Thing> {
       every last: Lineage<Tile, Thing> {
         if @explains(first)

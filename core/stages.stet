@@ -115,7 +115,6 @@ pub fn Stages.make(self, id: ChunkId, store: Store<Content<Tile, Thing>>) -> Con
   outline = @outlines[id.stage]
   chunk = @chunk(id)
   earlier = @view(outline.inputs, chunk.area, store)
-  prove if is_ready { @has_loaded(outline.inputs, chunk.area, store) }
   content = @all[id.stage].job.run(chunk, outline, earlier) catch problem {
     proof if is_ready { @never_made(id, earlier) }
     fail problem

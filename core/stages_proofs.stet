@@ -92,6 +92,7 @@ pub proof fn Stages.stays_right(
 
   claim later.is_right(id, content)
 
+  // The view that it was made from serves for the later stages too.
   @unfold_right(id, content)
   later.unfold_right(id, content)
   inputs = @outlines[id.stage].inputs
