@@ -125,7 +125,7 @@ fn main() {
   A failure searches out to the view's nearest side.
 
 ## What's quick, and what isn't
-A chunk of 160,000 features usually settles in under half a second, and asking in it takes from 1 to
+A chunk of 160,000 features usually settles in under a second, and asking in it takes from 1 to
 100 us, even if they're long, piled up or mixed with vast ones. A long reach costs an ask little if few
 features use it, as with a rare lake. These are slow:
 - **Many features that each overlap thousands of others.** Listing takes time for each one that it

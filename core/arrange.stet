@@ -1,6 +1,5 @@
 // Puts a chunk's features in an order that's quick to search. It affects nothing but speed.
 
-import sorted
 import ./features { Placed }
 import ./geometry { Area }
 
@@ -50,8 +49,10 @@ fn divide(edit spots: [Spot], turn: Side) {
   // Stacked strips are alike along their length. Dividing them that way would send a search into
   // both parts, where the next side lets it skip one.
   side = if are_alike(spots, turn) and not are_alike(spots, turn.next) { turn.next } else { turn }
+
+  // `sorted.select_nth` would do, but would oblige every importer to ship a license notice.
+  spots.sort_by_int(spot => side.position(spot.area))
   run = (1 << (spots.size.bit_width() - 1)) - 1
-  sorted.select_nth(edit spots, run, (a, b) => side.position(a.area) < side.position(b.area))
   divide(edit spots[..run], side.next)
   divide(edit spots[run..min(2 * run, spots.size)], side.next)
 }
