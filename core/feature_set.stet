@@ -137,6 +137,8 @@ pub fn FeatureSet.nearest(
   claim @builds_on(earlier, result, point, radius)
   claim every feature in @all { rules_out(result, feature, point, radius) }
 
+  bounds = @bounds else return earlier
+  if bounds.distance_to(point) > radius { return earlier }
   var best = earlier, end = @all.size
   while end > 0 {
     invariant every i in end..@all.size { rules_out(best, @all[i], point, radius) }
