@@ -232,10 +232,10 @@ Where the proofs stop:
   as an overflow. They say nothing of time.
 - Where a margin passes the edge, they leave out what chunks that lie wholly past it would read. That
   this changes nothing is only tested.
-- They're checked at the tile and feature types of this package's own code and its demo, and at an item
-  that can hold other items or a whole world, but not at yours. If your program has no claims, its
-  release proves none of them again. If it has one about a world or a view, or a record that holds one,
-  its release may prove them again at your types, which can take a minute or two the first time.
+- They're checked at the tile and feature types of this package's own code and its demo, and not at
+  yours. Those about a single call are also checked at an item that can hold other items or a world.
+- If your program has no claims, its release proves none of these again. If it has one about a world or
+  a view, or a record that holds one, it may prove them again at your types, in a minute or so.
 - core/world_laws.stet has the rules that compare calls, and the others are claims in core/world.stet,
   core/watch.stet, core/plan.stet, core/stages.stet, core/need.stet, core/geometry.stet and
   core/view.stet.
