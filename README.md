@@ -133,8 +133,8 @@ features use it, as with a rare lake. These are slow:
   that settles, it's also slow if the thousands are weaker, and lie among stronger ones of a like size
   that just miss. With 50,000 strips that each cross 50,000 such, settling takes half a minute.
 - **A long reach that many features use.** An ask searches each chunk whose features, taken together,
-  span the place. With a lake 1,000 wide in one chunk of 50, that takes about 20 us in chunks of 16, and with
-  one in every chunk, about 1 ms. Scattered or thin features that go as far cost as much as lakes.
+  span the place. In chunks of 16, that takes about 20 us with a lake 1,000 wide in one chunk of 50, and
+  1 ms with one in every chunk. Scattered or thin features that go as far cost as much as lakes.
 - **Making chunks that are much smaller than a layer's reach or distances,** even if no feature uses
   them. Each chunk is handed all the chunks that it may read, so the time grows with the fourth power of
   that ratio. A first look at a layer that settles, with a reach of 1,024, takes under 1 ms in chunks of
