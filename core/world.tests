@@ -1,4 +1,4 @@
-import /tests/plain { ground, plain_world }
+import /tests/helpers/plain { ground, plain_world }
 
 // Lets tests see which chunks are in memory, which the package's calls only count.
 pub fn is_loaded<Tile: Owned, Thing: Owned>(

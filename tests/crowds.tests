@@ -3,6 +3,7 @@
 
 import random
 import strata { Area, Chunk, Feature, FeatureLayer, Overlap, Placed, Point, View, World }
+import ./helpers/listed { own_share }
 
 const plants = FeatureLayer { name: "plants" }
 
@@ -25,13 +26,9 @@ test "one river doesn't slow down the settling of a forest" {
   expect view.features(plants, view.area).size == 1 + 512 * 511
 }
 
-fn make_crowd(chunk: Chunk, _earlier: View<Int, Int>, crowd: [Feature<Int>]) -> List<Feature<Int>> {
-  crowd.filter(feature => chunk.area.has(feature.anchor))
-}
-
 fn view_of(crowd: [Feature<Int>], overlap: Overlap<Int>) -> View<Int, Int> {
   var world = World<Int, Int>.new(1)
-  world.add_features(plants, 1 << 30, make_crowd(_, _, crowd), reach: 1 << 29, overlap: overlap)
+  world.add_features(plants, 1 << 30, own_share(_, _, crowd), reach: 1 << 29, overlap: overlap)
   world.look(world.add_viewer([plants.within(1 << 28)]), Area(0, 0, 1, 1))
 }
 

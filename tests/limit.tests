@@ -1,27 +1,13 @@
 // The limit on the chunks that one look may need.
 
-import random
-import strata {
-  Area, Chunk, ChunkLimit, ChunkSize, Feature, FeatureLayer, Grid, LookError, Point, Problem,
-  TileLayer, View, World,
-}
+import strata { Area, Chunk, ChunkLimit, Feature, Grid, LookError, Problem, TileLayer, View, World }
+import ./helpers/plain { ground, plain_world, with_ground }
+import ./helpers/readme { readme_world, towns }
 
-const ground = TileLayer { name: "ground" }
-const towns = FeatureLayer { name: "towns" }
+type Earlier = View<u64, Text>
 
-type Earlier = View<Int, Text>
-
-fn make_ground(chunk: Chunk, _earlier: Earlier) -> Grid<Int> {
-  Grid.new(chunk.area, point => Int(chunk.seed_at(point) % 100))
-}
-
-fn give_up(_chunk: Chunk, _earlier: Earlier) -> Grid<Int> { fail Problem.gave_up("no ground") }
+fn give_up(_chunk: Chunk, _earlier: Earlier) -> Grid<u64> { fail Problem.gave_up("no ground") }
 fn make_nothing(_chunk: Chunk, _earlier: Earlier) -> List<Feature<Text>> { [] }
-
-fn with_ground(take world: World<Int, Text>, chunk_size: ChunkSize = 16) -> World<Int, Text> {
-  world.add_tiles(ground, chunk_size, make_ground)
-  world
-}
 
 test "by default, a look may need 100,000 chunks and no more" {
   var world = with_ground(World.new(1), 1)
@@ -33,29 +19,13 @@ test "by default, a look may need 100,000 chunks and no more" {
 
 test "a look at one chunk is refused if a long reach makes it need too many" {
   var world = if each(false, true) {
-    World<Int, Text>.new(1, chunk_limit: 164_865)
+    World<u64, Text>.new(1, chunk_limit: 164_865)
   } else {
-    World<Int, Text>.new(1)
+    World<u64, Text>.new(1)
   }
 
   world.add_features(towns, 16, make_nothing, reach: 1024)
   expect world.look(world.add_viewer([towns.within(0)]), Area(0, 0, 16, 16)) fails :too_large(_)
-}
-
-fn make_towns(chunk: Chunk, earlier: Earlier) -> List<Feature<Text>> {
-  var rng = random.new(chunk.seed), total_height = 0
-  anchor = Point { x: chunk.area.left + rng.below(16), y: chunk.area.top + rng.below(16) }
-  area = Area.around(anchor, 5)
-  area.each(point => total_height += earlier.tile(TileLayer { name: "heights" }, point))
-  [Feature { anchor, area, priority: total_height, thing: "Town {rng.below(100)}" }]
-}
-
-pub fn readme_world(chunk_limit: ChunkLimit) -> World<Int, Text> {
-  heights = TileLayer { name: "heights" }
-  var world = World<Int, Text>.new(42, chunk_limit: chunk_limit)
-  world.add_tiles(heights, 32, make_ground)
-  world.add_features(towns, 16, make_towns, reads: [heights.within(5)], reach: 5)
-  world
 }
 
 // Returns what README.md's example finds or is told, and how many chunks are loaded and made.
@@ -75,7 +45,7 @@ test readme_example {
 }
 
 test "the limit is for each look, and counts chunks that are already in memory" {
-  var world = with_ground(World.new(1, chunk_limit: 4))
+  var world = plain_world(4)
   (ann, bo) = (world.add_viewer([ground.within(0)]), world.add_viewer([ground.within(0)]))
   _ = world.look(ann, Area(0, 0, 32, 32))
   _ = world.look(bo, Area(32, 0, 32, 32))
@@ -86,13 +56,8 @@ test "the limit is for each look, and counts chunks that are already in memory" 
 
 // The viewer reads one chunk of ground, which is also one of the nine that the towns read.
 fn look_at_both(chunk_limit: ChunkLimit, gives_up: Bool) -> Int {
-  var world = World<Int, Text>.new(1, chunk_limit: chunk_limit)
-  if gives_up {
-    world.add_tiles(ground, 16, give_up)
-  } else {
-    world.add_tiles(ground, 16, make_ground)
-  }
-
+  var world = World<u64, Text>.new(1, chunk_limit: chunk_limit)
+  if gives_up { world.add_tiles(ground, 16, give_up) } else { world = with_ground(world) }
   world.add_features(towns, 16, make_nothing, reads: [ground.within(1)], overlap: :allow)
   _ = world.look(world.add_viewer([ground.within(0), towns.within(0)]), Area(0, 0, 16, 16))
   world.chunks_loaded()
@@ -105,7 +70,7 @@ test "a chunk counts once, and the limit comes before a chunk that fails" {
 }
 
 test "a vast look is refused, but an unknown viewer and the edge come first" {
-  var world = with_ground(World.new(1))
+  var world = plain_world()
   viewer = world.add_viewer([ground.within(0)])
   vast = each(Area(0, 0, 1_000_000, 1_000_000), Area(-(1 << 60), -(1 << 60), 1 << 61, 1 << 61))
   past_edge = Area((1 << 61) - 10, 0, 1_000_000, 1_000_000)
@@ -116,7 +81,7 @@ test "a vast look is refused, but an unknown viewer and the edge come first" {
 }
 
 test "the largest limit refuses the whole world, in twenty layers of the smallest chunks" {
-  var world = World<Int, Text>.new(1, chunk_limit: Int.max_value())
+  var world = World<u64, Text>.new(1, chunk_limit: Int.max_value())
   layers = List.filled_by(20, n => TileLayer { name: "{n}" })
   for layer in layers { world.add_tiles(layer, 1, give_up) }
   viewer = world.add_viewer(layers.map(layer => layer.within(0)))

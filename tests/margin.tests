@@ -1,7 +1,7 @@
 // Keeping the chunks that a viewer has just left behind.
 
 import strata { Area, Chunk, Distance, Grid, Point, TileLayer, View }
-import ./plain { counts, ground, plain_world }
+import ./helpers/plain { counts, ground, plain_world }
 
 const edge = 1 << 61
 

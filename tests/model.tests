@@ -7,7 +7,7 @@ import strata {
   World,
 }
 import /core/world { is_loaded }
-import ./recipes {
+import ./helpers/recipes {
   Distances, Margin, Recipe, Sort, add_last, is_unlucky, sound, clash, digest_of, feature_layer,
   features_from, fingerprint, hash_at, read_all, reads_of, world_of,
 }

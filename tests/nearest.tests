@@ -4,6 +4,7 @@ import strata {
   Area, Chunk, Distance, Feature, FeatureLayer, Grid, Overlap, Point, Problem, TileLayer, View,
   World,
 }
+import ./helpers/listed { own_share }
 
 const sites = FeatureLayer { name: "sites" }
 const distances = TileLayer { name: "distances" }
@@ -12,10 +13,6 @@ type Land = View<Int, Text>
 
 fn site(name: Str, area: Area, priority: Int = 0) -> Feature<Text> {
   Feature { anchor: Point { x: area.left, y: area.top }, area, priority, thing: name }
-}
-
-fn own_share(chunk: Chunk, _earlier: Land, all: [Feature<Text>]) -> List<Feature<Text>> {
-  all.filter(feature => chunk.area.has(feature.anchor))
 }
 
 fn listed_world(all: [Feature<Text>], overlap: Overlap<Text> = :settle) -> World<Int, Text> {

@@ -1,10 +1,9 @@
 // Preparing an area ahead of a look, on a budget.
 
-import strata { Area, FeatureLayer, Point, World }
-import ./limit { readme_world }
-import ./plain { counts, ground, plain_world }
+import strata { Area, Point, World }
+import ./helpers/plain { counts, ground, plain_world }
+import ./helpers/readme { readme_world, towns }
 
-const towns = FeatureLayer { name: "towns" }
 const bad_chunk = Point { x: 3, y: 0 }
 
 test "an area is prepared a budget at a time, and lasts through looks until it's cancelled" {

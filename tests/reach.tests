@@ -3,6 +3,7 @@
 
 import random
 import strata { Area, Chunk, Feature, FeatureLayer, Overlap, Point, View, World }
+import ./helpers/listed { own_share }
 
 const land = FeatureLayer { name: "land" }
 const seen = Area(-200, -200, 400, 400)
@@ -16,8 +17,8 @@ fn posts_in(area: Area) -> List<Feature<Int>> {
   found
 }
 
-fn make_land(chunk: Chunk, _earlier: View<Int, Int>, lakes: [Feature<Int>]) -> List<Feature<Int>> {
-  posts_in(chunk.area) + lakes.filter(lake => chunk.area.has(lake.anchor))
+fn make_land(chunk: Chunk, earlier: View<Int, Int>, lakes: [Feature<Int>]) -> List<Feature<Int>> {
+  posts_in(chunk.area) + own_share(chunk, earlier, lakes)
 }
 
 // They're in any direction from their anchors, and the first is as far as the reach allows.

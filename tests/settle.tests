@@ -1,4 +1,5 @@
-import strata { Area, Chunk, Feature, FeatureLayer, Overlap, Placed, Point, View, World }
+import strata { Area, Feature, FeatureLayer, Overlap, Placed, Point, World }
+import ./helpers/listed { own_share }
 
 const camps = FeatureLayer { name: "camps" }
 
@@ -6,10 +7,6 @@ const camps = FeatureLayer { name: "camps" }
 fn camp(name: Str, x: Int, left: Int, right: Int, priority: Int) -> Feature<Text> {
   area = Area { left, top: 0, right, bottom: 0 }
   Feature { anchor: Point { x, y: 0 }, area, priority, thing: name }
-}
-
-fn own_share(chunk: Chunk, _earlier: View<Int, Text>, all: [Feature<Text>]) -> List<Feature<Text>> {
-  all.filter(feature => chunk.area.has(feature.anchor))
 }
 
 // Looks at an area of a new world that has just these features, in chunks of 10 with a reach of 8.
