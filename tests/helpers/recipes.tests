@@ -11,16 +11,25 @@ import strata {
 // Features are settled by their areas, settled only if they `clash`, or left to overlap.
 pub type Sort = tiles | settled | clashing | overlapping
 pub type Side = Int where 2 <= it <= 7
-pub type Margin = Int where 0 <= it <= 3
+
+// A layer's reach, or the distance of a read.
+pub type ShortDistance = Int where 0 <= it <= 3
 
 // How far each of the first layers is read, if it's read at all.
-pub type Distances = [Margin?; 3]
+pub type Distances = [ShortDistance?; 3]
 
 // How a layer's generator fails, in the chunks that are unlucky. One that overreads tries a tile
 // past the distance of its first read, and has no flaw if it reads nothing.
 pub type Flaw = sound | gives_up | overreads
 
-pub data Recipe { sort: Sort, size: Side, reach: Margin, distances: Distances, flaw: Flaw }
+pub data Recipe { sort: Sort, size: Side, reach: ShortDistance, distances: Distances, flaw: Flaw }
+
+pub fn Recipe.is_settled(self) -> Bool { @sort is :settled | :clashing }
+
+pub fn Recipe.square(self, chunk: Point) -> Area {
+  (left, top) = (chunk.x * @size, chunk.y * @size)
+  Area { left, top, right: left + @size - 1, bottom: top + @size - 1 }
+}
 
 pub fn sound(recipes: [Recipe]) -> List<Recipe> {
   recipes.map(each => Recipe { ..each, flaw: :sound })

@@ -1,3 +1,5 @@
+// When a world lets go of its chunks, and when it keeps them.
+
 import strata { Area, Chunk, Grid, Point, Problem, TileLayer, View, World }
 
 const base = TileLayer { name: "base" }
