@@ -2,11 +2,8 @@
 # Checks the answers and the speed of one crowded chunk in a built program.
 set -eu
 
-scratch=$(mktemp -d)
-trap 'rm -rf "$scratch"' EXIT
-stet build bench/crowd.stet -o "$scratch/crowd" > /dev/null
-"$scratch/crowd" > "$scratch/counts.txt"
-diff - "$scratch/counts.txt" << 'END'
+. test/helpers/bench.sh
+check_bench crowd << 'END'
 strips of 1500: 80001 features, 80000 trees
 strips of 4000: 80001 features, 80000 trees
 strips of 5000: 80001 features, 80000 trees

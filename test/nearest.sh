@@ -1,12 +1,9 @@
 #!/bin/sh
-# Checks the answers and the speed of `nearest` in a built program, since a test's clock is simulated.
+# Checks the answers and the speed of `nearest` in a built program.
 set -eu
 
-scratch=$(mktemp -d)
-trap 'rm -rf "$scratch"' EXIT
-stet build bench/nearest.stet -o "$scratch/nearest" > /dev/null
-"$scratch/nearest" > "$scratch/totals.txt"
-diff - "$scratch/totals.txt" << 'END'
+. test/helpers/bench.sh
+check_bench nearest << 'END'
 20000 chunks, 160000 features, 123750 steps, 5625 listed
 10000 chunks, 160000 features, 123750 steps, 5625 listed
 13456 chunks, 160000 features, 123750 steps, 5625 listed
