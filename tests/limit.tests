@@ -1,7 +1,7 @@
 // The limit on the chunks that one look may need.
 
 import strata { Area, Chunk, ChunkLimit, Feature, Grid, LookError, Problem, TileLayer, View, World }
-import ./helpers/plain { ground, plain_world, with_ground }
+import ./helpers/plain { counts, ground, plain_world, with_ground }
 import ./helpers/readme { readme_world, towns }
 
 type Earlier = View<u64, Text>
@@ -87,4 +87,12 @@ test "the largest limit refuses the whole world, in twenty layers of the smalles
   viewer = world.add_viewer(layers.map(layer => layer.within(0)))
   everything = Area(-(1 << 61), -(1 << 61), 1 << 62, 1 << 62)
   expect world.look(viewer, everything) fails :too_large(limit) and limit == Int.max_value()
+}
+
+test "a viewer that reads no layer needs no chunk, but still has to stay inside the edge" {
+  var world = plain_world()
+  (viewer, vast) = (world.add_viewer([]), Area(0, 0, 1_000_000, 1_000_000))
+  expect world.look(viewer, vast) succeeds
+  expect world.prepare(viewer, vast, 0) == 0 and counts(world) == (0, 0)
+  expect world.look(viewer, Area(1 << 61, 0, 1, 1)) fails :beyond_edge
 }

@@ -135,3 +135,14 @@ test "a missing chunk is held once the viewer sees it, but not when another view
   expect counts(world) == (2, 3)
   expect world.prepare(ann, Area(0, 0, 32, 16), 0) == 1
 }
+
+test "a copy of a world goes on preparing from where it was, whatever the original does" {
+  var world = plain_world()
+  (viewer, area) = (world.add_viewer([ground.within(0)]), Area(0, 0, 64, 16))
+  expect world.prepare(viewer, area, 1) == 3
+  var saved = copy world
+  expect world.prepare(viewer, area, 10) == 0
+  world.remove_viewer(viewer)
+  expect counts(world) == (0, 4) and counts(saved) == (1, 1)
+  expect saved.prepare(viewer, area, 2) == 1 and counts(saved) == (3, 3)
+}

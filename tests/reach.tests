@@ -2,7 +2,7 @@
 // a search tries every chunk that the reach allows.
 
 import random
-import strata { Area, Chunk, Feature, FeatureLayer, Overlap, Point, View, World }
+import strata { Area, Chunk, Feature, FeatureLayer, Overlap, Placed, Point, View, World }
 import ./helpers/listed { own_share }
 
 const land = FeatureLayer { name: "land" }
@@ -79,4 +79,37 @@ test "small chunks settle as large ones do, though the winners come from afar" {
   })
 
   expect survivors[0] == survivors[1] and survivors[0].size < posts_in(seen).size
+}
+
+fn is_lake(stronger: Placed<Text>, _weaker: Placed<Text>) -> Bool { stronger.thing == "lake" }
+
+// A lake covers a hut, and a mist covers a tent. The lake and the mist are anchored far away.
+fn campsite(origin: Point) -> List<Feature<Text>> {
+  [
+    ("lake", (-128, 128), (0, 0, 2), 3),
+    ("mist", (128, -120), (6, 0, 2), 2),
+    ("hut", (1, 1), (1, 1, 1), 1),
+    ("tent", (6, 1), (6, 1, 1), 0),
+  ].map(((name, (x, y), (left, top, side), priority)) => Feature<Text> {
+    anchor: Point { x: origin.x + x, y: origin.y + y },
+    area: Area(origin.x + left, origin.y + top, side, side),
+    priority,
+    thing: name,
+  })
+}
+
+test "features from the ends of the reach settle under either rule, even near the edge" {
+  far = (1 << 61) - 1024
+  origin = each(Point { x: 0, y: 0 }, Point { x: far, y: -far })
+  only_lakes_clash = each(false, true)
+  overlap: Overlap<Text> = if only_lakes_clash { :settle_if(is_lake) } else { :settle }
+  var world = World<Int, Text>.new(1)
+  world.add_features(land, 16, own_share(_, _, campsite(origin)), reach: 128, overlap: overlap)
+  view = world.look(world.add_viewer([land.within(8)]), Area(origin.x, origin.y, 16, 16))
+  expect world.chunks_loaded() == 2962
+  expect view.features(land, view.area).map(found => found.thing).join(", ")
+    == if only_lakes_clash { "lake, mist, tent" } else { "lake, mist" }
+
+  found = view.nearest(land, Point { x: origin.x + 4, y: origin.y + 4 })
+  expect found.feature.thing == "lake" and found.distance == 3
 }
