@@ -125,6 +125,16 @@ pub fn Area.each<E>(self, visit: fn(Point) fails E) fails E {
   }
 }
 
+// `Area.around` won't do, since in the widest views a radius can be more than a Distance.
+pub fn square_around(point: Point, radius: Int) -> Area {
+  Area {
+    left: point.x - radius,
+    top: point.y - radius,
+    right: point.x + radius,
+    bottom: point.y + radius,
+  }
+}
+
 // A chunk's position counts chunks and not tiles, so the chunk to the right of (0, 0) is (1, 0).
 // This returns the position of the one chunk that has a point.
 pub fn chunk_of(point: Point, size: ChunkSize) -> Point {
@@ -143,6 +153,15 @@ pub fn chunks_under(area: Area, size: ChunkSize) -> Area {
     chunk_of(Point { x: area.left, y: area.top }, size),
     chunk_of(Point { x: area.right, y: area.bottom }, size),
   )
+}
+
+// Returns the positions of the chunks that can have a tile or a part of a feature in an area.
+pub fn chunks_reaching(area: Area, chunk_size: ChunkSize, reach: Distance) -> Area {
+  claim every owner: Point {
+    result.has(owner) == can_reach(owner, chunk_size, reach, area)
+  }
+
+  chunks_under(area.grown(reach), chunk_size)
 }
 
 // Returns the tiles of the chunks at these positions.
@@ -178,6 +197,14 @@ spec fn steps_between(a: Point, b: Point) -> Int {
 pub spec fn is_in_chunk(point: Point, chunk: Point, size: Int) -> Bool {
   chunk.x * size <= point.x < (chunk.x + 1) * size
     and chunk.y * size <= point.y < (chunk.y + 1) * size
+}
+
+// Whether some tile of the area is in a chunk, or no further from it than the reach.
+pub spec fn can_reach(chunk: Point, size: Int, reach: Int, area: Area) -> Bool {
+  chunk.x * size - reach <= area.right
+    and area.left < (chunk.x + 1) * size + reach
+    and chunk.y * size - reach <= area.bottom
+    and area.top < (chunk.y + 1) * size + reach
 }
 
 // Whether a walk over an area, row by row, has passed a point by the time that it gets to (x, y).

@@ -1,7 +1,8 @@
 // Works out which chunks an area depends on, without making any.
 
-import ./geometry { Area, ChunkSize, Distance, Point, edge, ground_of, is_before }
-import ./view { can_reach, chunks_reaching }
+import ./geometry {
+  Area, ChunkSize, Distance, Point, can_reach, chunks_reaching, edge, ground_of, is_before,
+}
 
 // A stage is one pass over the world's chunks. This is all that planning has to know of one.
 pub data Outline { chunk_size: ChunkSize, reach: Distance, inputs: List<Input> }

@@ -2,8 +2,8 @@
 
 import ./chunk { chunk_at }
 import ./features { Placed, has_distinct_ids, outranks }
-import ./geometry { Area, ChunkSize, Distance, Point }
-import ./view { Window, can_reach, chunks_reaching }
+import ./geometry { Area, ChunkSize, Distance, Point, can_reach, chunks_reaching }
+import ./view { Window }
 
 // What happens when the areas of two features of one layer overlap.
 pub type Overlap<Thing: Owned> =

@@ -12,7 +12,7 @@ import ./plan { ChunkId, Input, Outline, is_made_from, is_read, reads_only_earli
 import ./problem { Problem, SetupError }
 import ./settle { Overlap, are_survivors, beats, has_victor, survivors }
 import ./store { Store }
-import ./view { Content, View, Window, belongs_to, can_reach, view_of }
+import ./view { Content, View, Window, belongs_to, view_of }
 
 // Both lists have an item for each stage, in the order that the stages were added.
 pub type Stages<Tile: Owned, Thing: Owned> {

@@ -5,8 +5,8 @@ import ./extents { Extents }
 import ./feature_set { FeatureSet }
 import ./features { Nearest, Placed, has_distinct_ids, has_no_repeats, outranks, rules_out }
 import ./geometry {
-  Area, ChunkSize, Distance, Point, chunk_of, chunks_under, is_before, is_in_chunk, is_square,
-  steps_to,
+  Area, ChunkSize, Distance, Point, can_reach, chunk_of, chunks_reaching, is_in_chunk, is_square,
+  square_around, steps_to,
 }
 import ./grid { Grid }
 import ./layers { FeatureLayer, Kind, Read, TileLayer }
@@ -81,15 +81,6 @@ pub fn view_of<Tile: Owned, Thing: Owned>(
   take windows: List<Window<Tile, Thing>>,
 ) -> View<Tile, Thing> {
   View { area, windows }
-}
-
-// Returns the positions of the chunks that can have a tile or a part of a feature in an area.
-pub fn chunks_reaching(area: Area, chunk_size: ChunkSize, reach: Distance) -> Area {
-  claim every owner: Point {
-    result.has(owner) == can_reach(owner, chunk_size, reach, area)
-  }
-
-  chunks_under(area.grown(reach), chunk_size)
 }
 
 pub fn View.tile(self, layer: TileLayer, point: Point) -> read Tile fails Problem {
@@ -256,16 +247,6 @@ fn Window.nearest(self, point: Point, radius: Int) -> Nearest<Thing>? {
   }
 
   best
-}
-
-// `Area.around` won't do, since in the widest views a radius can be more than a Distance.
-fn square_around(point: Point, radius: Int) -> Area {
-  Area {
-    left: point.x - radius,
-    top: point.y - radius,
-    right: point.x + radius,
-    bottom: point.y + radius,
-  }
 }
 
 fn View.window(self, layer: Str, kind: Kind, area: Area) -> read Window<Tile, Thing> fails Problem {
@@ -483,12 +464,4 @@ pub spec fn belongs_to<Thing: Owned>(
     and feature.area.right < (chunk.x + 1) * size + reach
     and chunk.y * size - reach <= feature.area.top
     and feature.area.bottom < (chunk.y + 1) * size + reach
-}
-
-// Whether some tile of the area is in a chunk, or no further from it than the reach.
-pub spec fn can_reach(chunk: Point, size: Int, reach: Int, area: Area) -> Bool {
-  chunk.x * size - reach <= area.right
-    and area.left < (chunk.x + 1) * size + reach
-    and chunk.y * size - reach <= area.bottom
-    and area.top < (chunk.y + 1) * size + reach
 }
