@@ -28,7 +28,7 @@ pub fn Extents.new(chunks: Area, reach: Int, bounds_of: fn(Point) -> Area?) -> E
     decreases span
 
     last = levels[levels.size - 1]
-    blocks = in_blocks(last.area, cell => bounds_at(last, cell))
+    blocks = in_blocks(last.area, cell => bounds_of_block(last, cell))
     levels.push(blocks)
     span /= block_size
   }
@@ -123,10 +123,10 @@ pub fn Extents.find_groups(self, among: Area, area: Area) -> List<Area> {
 }
 
 fn touches(blocks: Grid<Area?>, block: Point, area: Area) -> Bool {
-  bounds_at(blocks, block) is some(bounds) and bounds.overlaps(area)
+  bounds_of_block(blocks, block) is some(bounds) and bounds.overlaps(area)
 }
 
-fn bounds_at(blocks: Grid<Area?>, block: Point) -> Area? {
+fn bounds_of_block(blocks: Grid<Area?>, block: Point) -> Area? {
   claim result == (blocks.cell(block) else none)
 
   if blocks.area.has(block) { blocks.at(block) } else { none }

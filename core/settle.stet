@@ -3,7 +3,7 @@
 import ./chunk { chunk_at }
 import ./features { Placed, has_distinct_ids, outranks }
 import ./geometry { Area, ChunkSize, Distance, Point, can_reach, chunks_reaching }
-import ./view { Window }
+import ./window { Window }
 
 // What happens when the areas of two features of one layer overlap.
 pub type Overlap<Thing: Owned> =

@@ -3,6 +3,7 @@
 part stages_proofs, lineage_proofs, features_proofs
 
 import ./chunk { Chunk, chunk_at, layer_seed }
+import ./content { Content, belongs_to }
 import ./feature_set { FeatureSet }
 import ./features { Feature, Placed, are_own, are_placed, has_distinct_ids, place }
 import ./geometry { Area, ChunkSize, Distance, Point, is_before, is_square, steps_to }
@@ -12,7 +13,8 @@ import ./plan { ChunkId, Input, Outline, is_made_from, is_read, reads_only_earli
 import ./problem { Problem, SetupError }
 import ./settle { Overlap, are_survivors, beats, has_victor, survivors }
 import ./store { Store }
-import ./view { Content, View, Window, belongs_to, view_of }
+import ./view { View, view_of }
+import ./window { Window }
 
 // Both lists have an item for each stage, in the order that the stages were added.
 pub type Stages<Tile: Owned, Thing: Owned> {

@@ -1,4 +1,6 @@
 import ./chunk { Chunk, chunk_at }
+import ./content { Content }
+import ./feature_set { FeatureSet }
 import ./features { Feature, place }
 
 const ground = TileLayer { name: "ground" }

@@ -3,6 +3,7 @@
 part world_laws
 
 import ./chunk { Chunk, layer_seed }
+import ./content { Content }
 import ./features { Feature, Placed, outranks }
 import ./geometry { Area, ChunkSize, Distance, Point, steps_to }
 import ./grid { Grid }
@@ -16,7 +17,7 @@ import ./problem { LookError, Problem, SetupError }
 import ./settle { Overlap, beats }
 import ./stages { Stages }
 import ./store { Store }
-import ./view { Content, View }
+import ./view { View }
 import ./watch { Watch }
 
 pub type World<Tile: Owned, Thing: Owned> {
