@@ -1,7 +1,9 @@
 // Where a window's features really are, so that a search needn't try every chunk that a long reach
 // allows.
 
-import ./geometry { Area, Point, chunk_of, chunks_under, ground_of, is_before }
+import ./geometry {
+  Area, Point, are_apart, chunk_of, chunks_under, ground_of, is_before, is_passed,
+}
 import ./grid { Grid }
 
 // A block is this many cells wide.
@@ -63,60 +65,51 @@ fn joined(cells: Area, bounds_of: fn(Point) -> Area?) -> Area? {
   all
 }
 
-// Returns those of some chunks whose features may overlap an area. At the later levels, it does the
-// same for blocks.
+// Returns those of some chunks whose features may overlap an area. They come in rectangular groups,
+// so that a search that stops early hasn't paid for a list of them all. At the later levels, it
+// does the same for blocks.
 // allow(deep-input): Each level takes in four times the reach of the last, so there are 30 at most.
-pub fn Extents.find(self, among: Area, area: Area, level: Size = 0) -> List<Point> {
+pub fn Extents.find(self, among: Area, area: Area, level: Size = 0) -> List<Area> {
   decreases @levels.size - level
 
   claim terminates
-  claim result.all_distinct(cell => cell)
+  claim are_apart(result)
   claim every cell: Point {
-    result.has(cell) == (among.has(cell) and @allows(cell, area, level))
+    result.any(group => group.has(cell)) == (among.has(cell) and @allows(cell, area, level))
   }
 
-  var found = List<Point>()
-  if level >= @levels.size {
-    add_points(among, edit found)
-    return found
+  if level >= @levels.size { return [among] }
+  near = @find(chunks_under(among, block_size), area, level + 1)
+  prove every cell: Point {
+    if @allows(cell, area, level) { @allows(chunk_of(cell, block_size), area, level + 1) }
   }
 
-  blocks = @find(chunks_under(among, block_size), area, level + 1)
-  for done, block in blocks {
-    invariant found.all_distinct(cell => cell)
-    invariant every cell: Point {
-      found.has(cell)
-        == (among.has(cell)
-          and @allows(cell, area, level)
-          and blocks[..done].has(chunk_of(cell, block_size)))
+  prove every cell: Point {
+    if among.has(cell) and @allows(cell, area, level) {
+      near.any(blocks => blocks.has(chunk_of(cell, block_size)))
     }
-
-    if touches(@levels[level], block, area) and cells_of(block, among) is some(cells) {
-      add_points(cells, edit found)
-    }
+  } by {
+    prove chunks_under(among, block_size).has(chunk_of(cell, block_size))
   }
 
-  found
-}
-
-// Returns the same chunks as `find`, in groups. That's quicker for a search that may stop early.
-pub fn Extents.find_groups(self, among: Area, area: Area) -> List<Area> {
-  claim every chunk: Point {
-    result.any(group => group.has(chunk)) == (among.has(chunk) and @allows(chunk, area, 0))
-  }
-
-  first = @levels.first() else return [among]
-  blocks = @find(chunks_under(among, block_size), area, 1)
   var groups = List<Area>()
-  for done, block in blocks {
-    invariant every chunk: Point {
-      groups.any(group => group.has(chunk))
-        == (among.has(chunk)
-          and @allows(chunk, area, 0)
-          and blocks[..done].has(chunk_of(chunk, block_size)))
-    }
+  for done, blocks in near {
+    for y in blocks.top..blocks.bottom + 1 {
+      for x in blocks.left..blocks.right + 1 {
+        invariant are_apart(groups)
+        invariant every cell: Point {
+          groups.any(group => group.has(cell))
+            == (among.has(cell)
+              and @allows(cell, area, level)
+              and is_passed(chunk_of(cell, block_size), near[..done], blocks, x, y))
+        }
 
-    if touches(first, block, area) and cells_of(block, among) is some(group) { groups.push(group) }
+        block = Point { x, y }
+        if touches(@levels[level], block, area) and cells_of(block, among) is some(group) {
+          groups.push(group)
+        }
+      }
+    }
   }
 
   groups
@@ -140,24 +133,6 @@ fn cells_of(block: Point, among: Area) -> Area? {
   }
 
   ground_of(Area.between(block, block), block_size).shared_with(among)
-}
-
-fn add_points(area: Area, edit points: List<Point>) {
-  spec are_new = (old points).all_distinct(point => point)
-    and every point in old points { not area.has(point) }
-
-  claim if are_new { points.all_distinct(point => point) }
-  claim every point: Point {
-    points.has(point) == ((old points).has(point) or area.has(point))
-  }
-
-  for y in area.top..area.bottom + 1 {
-    invariant every point: Point {
-      points.has(point) == ((old points).has(point) or is_before(point, area, area.left, y))
-    }
-
-    for x in area.left..area.right + 1 { points.push(Point { x, y }) }
-  }
 }
 
 // Whether a cell may have a feature in an area, going by the bounds of its block.

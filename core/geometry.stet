@@ -212,6 +212,20 @@ pub spec fn is_before(point: Point, area: Area, x: Int, y: Int) -> Bool {
   area.has(point) and (point.y < y or (point.y == y and point.x < x))
 }
 
+// The same, for a walk that went over some other areas first.
+pub spec fn is_passed(point: Point, earlier: [Area], area: Area, x: Int, y: Int) -> Bool {
+  earlier.any(each => each.has(point)) or is_before(point, area, x, y)
+}
+
+// Whether no point is in two of the areas.
+pub spec fn are_apart(areas: [Area]) -> Bool {
+  every j in 0..areas.size {
+    every i in 0..j {
+      every point: Point { not (areas[i].has(point) and areas[j].has(point)) }
+    }
+  }
+}
+
 // Whether an area is exactly the tiles of a chunk.
 pub spec fn is_square(area: Area, chunk: Point, size: Int) -> Bool {
   area.left == chunk.x * size

@@ -5,7 +5,8 @@ import ./extents { Extents }
 import ./feature_set { FeatureSet }
 import ./features { Nearest, Placed, has_no_repeats, rules_out }
 import ./geometry {
-  Area, ChunkSize, Distance, Point, can_reach, chunk_of, chunks_reaching, square_around, steps_to,
+  Area, ChunkSize, Distance, Point, are_apart, can_reach, chunk_of, chunks_reaching, is_passed,
+  square_around, steps_to,
 }
 import ./grid { Grid }
 import ./layers { Kind }
@@ -83,19 +84,9 @@ pub fn Window.features_of(self, position: Point) -> read FeatureSet<Thing> {
   set
 }
 
-// Returns the positions of the chunks that a search of an area has to try.
-fn Window.owners_near(self, area: Area) -> List<Point> {
-  claim result.all_distinct(owner => owner)
-  claim every owner in result { can_reach(owner, @chunk_size, @reach, area) }
-  claim every owner: Point {
-    if @has_any_in(owner, area) { result.has(owner) }
-  }
-
-  @extents.find(chunks_reaching(area, @chunk_size, @reach), area)
-}
-
-// Returns the same chunks in groups, for a search that may stop early.
+// Returns the positions of the chunks that a search of an area has to try, in groups.
 pub fn Window.groups_near(self, area: Area) -> List<Area> {
+  claim are_apart(result)
   claim every owner: Point {
     if result.any(group => group.has(owner)) {
       can_reach(owner, @chunk_size, @reach, area)
@@ -104,7 +95,7 @@ pub fn Window.groups_near(self, area: Area) -> List<Area> {
     }
   }
 
-  @extents.find_groups(chunks_reaching(area, @chunk_size, @reach), area)
+  @extents.find(chunks_reaching(area, @chunk_size, @reach), area)
 }
 
 // Returns the features that overlap an area, chunk by chunk.
@@ -113,12 +104,16 @@ pub fn Window.overlapping(self, area: Area) -> List<read Placed<Thing>> {
 
   claim if @is_sound() { @finds(area, result) and has_no_repeats(result) }
 
-  owners = @owners_near(area)
+  groups = @groups_near(area)
   var found = List<read Placed<Thing>>()
-  for done, owner in owners {
-    invariant if @is_sound() { @has_found(area, found, owners[..done]) }
+  for done, group in groups {
+    for y in group.top..group.bottom + 1 {
+      for x in group.left..group.right + 1 {
+        invariant if @is_sound() { @has_found(area, found, groups[..done], group, x, y) }
 
-    found.append(@features_of(owner).overlapping(area))
+        found.append(@features_of(Point { x, y }).overlapping(area))
+      }
+    }
   }
 
   found
@@ -133,13 +128,21 @@ pub fn Window.nearest(self, point: Point, radius: Int) -> Nearest<Thing>? {
     every owner: Point { @has_no_better(owner, result, point, radius) }
   }
 
-  owners = @owners_near(square_around(point, radius))
+  groups = @groups_near(square_around(point, radius))
   var best: Nearest<Thing>? = none
-  for done, owner in owners {
-    invariant @may_offer(best, point, radius)
-    invariant every each in owners[..done] { @has_no_better(each, best, point, radius) }
+  for done, group in groups {
+    for y in group.top..group.bottom + 1 {
+      for x in group.left..group.right + 1 {
+        invariant @may_offer(best, point, radius)
+        invariant every owner: Point {
+          if is_passed(owner, groups[..done], group, x, y) {
+            @has_no_better(owner, best, point, radius)
+          }
+        }
 
-    best = @features_of(owner).nearest(point, radius, best)
+        best = @features_of(Point { x, y }).nearest(point, radius, best)
+      }
+    }
   }
 
   best
@@ -166,13 +169,23 @@ pub spec fn Window.finds(self, area: Area, found: [read Placed<Thing>]) -> Bool 
     and every owner: Point { is_searched(@features_at(owner), area, found) }
 }
 
-// What a search has found once it has tried these chunks.
-spec fn Window.has_found(self, area: Area, found: [read Placed<Thing>], owners: [Point]) -> Bool {
+// What a search has found once it has tried the earlier groups, and this one as far as (x, y).
+spec fn Window.has_found(
+  self,
+  area: Area,
+  found: [read Placed<Thing>],
+  earlier: [Area],
+  group: Area,
+  x: Int,
+  y: Int,
+) -> Bool {
   has_no_repeats(found)
     and every each in found {
-      each.area.overlaps(area) and @has(each) and owners.has(each.id.owner)
+      each.area.overlaps(area) and @has(each) and is_passed(each.id.owner, earlier, group, x, y)
     }
-    and every owner in owners { is_searched(@features_at(owner), area, found) }
+    and every owner: Point {
+      if is_passed(owner, earlier, group, x, y) { is_searched(@features_at(owner), area, found) }
+    }
 }
 
 spec fn is_searched<Thing: Owned>(
