@@ -236,7 +236,7 @@ Where the proofs stop:
   yours. Those about a single call are also checked at an item that can hold other items or a world.
 - If your program has no claims, its release proves none of these again. If it has one about a world or
   a view, or a record that holds one, it may prove them again at your types, in a minute or so.
-- core/world_laws.stet has the rules that compare calls, and the others are claims in core/world.stet,
+- core/proofs/world_laws.stet has the rules that compare calls, and the others are claims in core/world.stet,
   core/watch.stet, core/plan.stet, core/stages.stet, core/need.stet, core/geometry.stet and
   core/view.stet.
 

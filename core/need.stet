@@ -1,6 +1,6 @@
 // How many chunks a plan needs. A chunk counts once, however many of the plan's blocks have it.
 
-part need_proofs
+part proofs/need_proofs
 
 import ./geometry { Area, Point, edge }
 import ./plan { ChunkId, Plan, is_part_of, is_planned, is_within_edge }

@@ -1,6 +1,6 @@
 // A world's layers, as the stages that make their chunks. Nothing here changes when a viewer looks.
 
-part stages_proofs, lineage_proofs, features_proofs
+part proofs/stages_proofs, proofs/stages_lineage, proofs/stages_features
 
 import ./chunk { Chunk, chunk_at, layer_seed }
 import ./content { Content, belongs_to }

@@ -1,6 +1,6 @@
 // Keeps a world's layers, makes the chunks that its viewers need, and releases the rest.
 
-part world_laws
+part proofs/world_laws
 
 import ./chunk { Chunk, layer_seed }
 import ./content { Content }

@@ -6,9 +6,9 @@ set -eu
 . test/helpers/importer.sh
 
 # In this copy, each function and type that has a claim also has a false one.
-mkdir "$scratch/strata" "$scratch/strata/core"
+mkdir -p "$scratch/strata/core/proofs"
 cp package.stet strata.stet "$scratch/strata"
-for file in core/*.stet; do
+for file in core/*.stet core/proofs/*.stet; do
   awk '
     /^[a-z]/ { falsehood = /^(pub )?type / ? "not identical(self, self)" : "1 == 2" }
     /^  claim / { print "  claim " falsehood }
