@@ -1,8 +1,9 @@
 // Decides which of a layer's overlapping features survive.
 
-import ./chunk { chunk_at }
+part proofs/settle_laws
+
 import ./features { Placed, has_distinct_ids, outranks }
-import ./geometry { Area, ChunkSize, Distance, Point, can_reach, chunks_reaching }
+import ./geometry { Area, Point, can_reach }
 import ./window { Window }
 
 // What happens when the areas of two features of one layer overlap.
@@ -115,65 +116,4 @@ spec fn beaten_from<Tile: Owned, Thing: Owned>(
   overlap: Overlap<Thing>,
 ) -> Bool {
   proposals.features_at(owner).any(rival => beats(rival, feature, overlap))
-}
-
-// Of two features that overlap, exactly one beats the other, and it isn't the one of lower
-// priority.
-pub proof fn one_of_two_wins(a: Placed<Int>, b: Placed<Int>) {
-  require a.id != b.id, a.area.overlaps(b.area)
-
-  claim beats(a, b, :settle) != beats(b, a, :settle)
-  claim if a.priority > b.priority { beats(a, b, :settle) }
-}
-
-// Whatever a layer's rule, a feature never loses to itself, to one that it doesn't touch, or to one
-// that it beats.
-pub proof fn no_unfair_loss(a: Placed<Int>, b: Placed<Int>, overlap: Overlap<Int>) {
-  claim not beats(a, a, overlap)
-  claim if beats(a, b, overlap) {
-    a.area.overlaps(b.area) and a.priority >= b.priority and not beats(b, a, overlap)
-  }
-}
-
-// A layer's own test only decides between overlapping features, and is asked about the stronger
-// one first.
-pub proof fn own_test_decides(a: Placed<Int>, b: Placed<Int>, overlap: Overlap<Int>) {
-  claim if overlap is :settle_if(clash) and beats(a, b, :settle) and clash(a, b) returns clashes {
-    beats(a, b, overlap) == clashes
-  }
-}
-
-// A feature that `place` accepts belongs to a chunk that's searched for any area that it overlaps.
-pub proof fn owner_is_searched(
-  owner: Point,
-  size: ChunkSize,
-  reach: Distance,
-  seed: u64,
-  feature: Area,
-  searched: Area,
-) {
-  claim if chunk_at(owner, size, seed).area.grown(reach).covers(feature)
-      and feature.overlaps(searched) {
-    chunks_reaching(searched, size, reach).has(owner)
-  }
-}
-
-// Two chunks settle separately, each through a window of its own. If each window has the other
-// chunk's feature, and the two overlap, they can't both be kept. `Stages.sees_every_rival` shows
-// that a world's windows do.
-pub proof fn never_both(
-  a: Placed<Int>,
-  b: Placed<Int>,
-  around_a: Window<Int, Int>,
-  around_b: Window<Int, Int>,
-) {
-  require a.id != b.id, a.area.overlaps(b.area)
-  require is_within_sight(b, a.area, around_a), is_within_sight(a, b.area, around_b)
-
-  claim has_victor(a, around_a, :settle) or has_victor(b, around_b, :settle)
-}
-
-spec fn is_within_sight(feature: Placed<Int>, area: Area, window: Window<Int, Int>) -> Bool {
-  can_reach(feature.id.owner, window.chunk_size, window.reach, area)
-    and window.features_at(feature.id.owner).any(each => each.value == feature)
 }
