@@ -1,9 +1,16 @@
-// A game whose own claims are about a world proves the package's again, at its own types. The
-// prover assumes less of a type that holds its own kind, so this has them all proved at one.
+// A sample game for the prover, which is never run. A game whose own claims are about a world
+// proves the package's again, at its own types. The prover assumes less of a type that holds its
+// own kind, so this has them all proved at one.
 
-import ./strata {
-  Area, Chunk, Feature, FeatureLayer, Grid, Overlap, Point, Problem, TileLayer, View, World,
-}
+import ../chunk { Chunk }
+import ../features { Feature }
+import ../geometry { Area, Point }
+import ../grid { Grid }
+import ../layers { FeatureLayer, TileLayer }
+import ../problem { Problem }
+import ../settle { Overlap }
+import ../view { View }
+import ../world { World }
 
 pub type Item = coin | bag(List<Item>) | cave(World<Int, Int>)
 
