@@ -14,6 +14,7 @@ import ./core/features
 import ./core/geometry
 import ./core/grid
 import ./core/layers
+import ./core/loading
 import ./core/need
 import ./core/problem
 import ./core/settle
@@ -23,7 +24,7 @@ import ./core/world
 // The world, and looking at it.
 pub type World<Tile: Owned, Thing: Owned> = world.World<Tile, Thing>
 pub type ChunkLimit = need.ChunkLimit
-pub type Budget = world.Budget
+pub type Budget = loading.Budget
 pub type Viewer = world.Viewer
 pub type View<Tile: Owned, Thing: Owned> = view.View<Tile, Thing>
 pub type Nearest<Thing: Owned> = features.Nearest<Thing>

@@ -107,18 +107,18 @@ pub fn Stages.chunk(self, id: ChunkId) -> Chunk {
 // Makes a chunk from those that it reads, which have to be in the store.
 pub fn Stages.make(self, id: ChunkId, store: Store<Content<Tile, Thing>>) -> Content<Tile, Thing>
     fails Problem {
-  spec is_ready = @are_sound(store) and every source: ChunkId {
+  spec has_sources = @are_sound(store) and every source: ChunkId {
     if is_made_from(@outlines, id, source) { store.get(source) is not none }
   }
 
-  claim if is_ready and succeeds { @is_right(id, result) }
-  claim if is_ready and fails { not @can_make(id) }
+  claim if has_sources and succeeds { @is_right(id, result) }
+  claim if has_sources and fails { not @can_make(id) }
 
   outline = @outlines[id.stage]
   chunk = @chunk(id)
   earlier = @view(outline.inputs, chunk.area, store)
   content = @all[id.stage].job.run(chunk, outline, earlier) catch problem {
-    proof if is_ready { @never_made(id, earlier) }
+    proof if has_sources { @never_made(id, earlier) }
     fail problem
   }
 
@@ -173,7 +173,7 @@ pub fn Job.kind(self) -> Kind {
 // This isn't given the store, so it can't tell what else is loaded.
 fn Job.run(self, chunk: Chunk, outline: Outline, earlier: View<Tile, Thing>) -> Content<Tile, Thing>
     fails Problem {
-  claim if succeeds and @is_ready(chunk, outline, earlier) {
+  claim if succeeds and @suits(chunk, outline, earlier) {
     result.fits(@kind(), chunk.position, outline.chunk_size, outline.reach)
   }
 
@@ -249,7 +249,7 @@ fn settled<Tile: Owned, Thing: Owned>(
 }
 
 // Whether a job is given a chunk of its stage's size, and if it settles, the proposals to settle.
-spec fn Job.is_ready(self, chunk: Chunk, outline: Outline, earlier: View<Tile, Thing>) -> Bool {
+spec fn Job.suits(self, chunk: Chunk, outline: Outline, earlier: View<Tile, Thing>) -> Bool {
   is_square(chunk.area, chunk.position, outline.chunk_size)
     and (self is not :settle(_)
       or (earlier.windows.first() is some(window)

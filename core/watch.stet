@@ -10,7 +10,7 @@ pub data Watch {
   inputs: List<Input>,
   margin: Distance,
   // What its last look needed. It has a hold on each of these chunks.
-  plan: Plan = [],
+  looked: Plan = [],
   // What that look would have needed if it were grown by the margin. With no margin, it's empty.
   nearby: Plan = [],
   // What a look at its prepared area would need.
@@ -30,9 +30,9 @@ pub fn Watch.move_to<T: Owned>(
   take nearby: Plan,
   edit store: Store<T>,
 ) {
-  claim identical(self, Watch { ..old self, plan: old plan, nearby: old nearby, kept: @kept })
+  claim identical(self, Watch { ..old self, looked: old plan, nearby: old nearby, kept: @kept })
   claim every id: ChunkId {
-    @kept.has(id) == ((old self).holds(id) and @has_use_for(id) and not is_planned(@plan, id))
+    @kept.has(id) == ((old self).holds(id) and @has_use_for(id) and not is_planned(@looked, id))
   }
 
   claim every id: ChunkId {
@@ -43,8 +43,11 @@ pub fn Watch.move_to<T: Owned>(
     store.get(id) is none or identical(store.get(id), (old store).get(id))
   }
 
-  var earlier = chunks_in(@plan)
+  var earlier = chunks_in(@looked)
   earlier.extend(@kept)
+
+  // With no margin and nothing prepared, none of them has a use. The other branch would find that
+  // too, but it asks about each chunk, which slows down the plainest kind of walk.
   if nearby.is_empty() and @prepared.is_empty() {
     store.let_go(earlier)
     @kept = []
@@ -55,7 +58,7 @@ pub fn Watch.move_to<T: Owned>(
     )
   }
 
-  @plan = plan
+  @looked = plan
   @nearby = nearby
 }
 
@@ -81,17 +84,17 @@ pub fn Watch.prepare_for<T: Owned>(edit self, take plan: Plan, edit store: Store
   @missing = []
 }
 
-pub spec fn Watch.holds(self, id: ChunkId) -> Bool { is_planned(@plan, id) or @kept.has(id) }
+pub spec fn Watch.holds(self, id: ChunkId) -> Bool { is_planned(@looked, id) or @kept.has(id) }
 
 pub spec fn Watch.holds_on(self, id: ChunkId) -> Int {
   claim result >= 0 and (result > 0) == @holds(id)
 
-  Int(is_planned(@plan, id)) + @kept.count_of(id)
+  Int(is_planned(@looked, id)) + @kept.count_of(id)
 }
 
 // Whether its look, its margin or its prepared area has a use for a chunk.
 pub spec fn Watch.has_use_for(self, id: ChunkId) -> Bool {
-  is_planned(@plan, id) or is_planned(@nearby, id) or is_planned(@prepared, id)
+  is_planned(@looked, id) or is_planned(@nearby, id) or is_planned(@prepared, id)
 }
 
 // Whether it keeps nothing that it has no use for, and knows what its prepared area lacks.

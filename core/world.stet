@@ -8,10 +8,11 @@ import ./features { Feature, Placed, outranks }
 import ./geometry { Area, ChunkSize, Distance, Point, steps_to }
 import ./grid { Grid }
 import ./layers { FeatureLayer, Read, TileLayer }
+import ./loading { Budget, has_sources_first, hold_in_order, hold_on_budget }
 import ./need { ChunkLimit, a_part_needs_no_more, need_counts_each_once, need_of, needs_more_than }
 import ./plan {
-  ChunkId, Input, Plan, chunks_in, is_by_stage, is_exact, is_exact_up_to_edge, is_made_from,
-  is_planned, is_within_edge, plan_for, plan_up_to_edge, suffices,
+  ChunkId, Input, Plan, chunks_in, is_by_stage, is_exact, is_exact_up_to_edge, is_planned,
+  is_within_edge, plan_for, plan_up_to_edge, suffices,
 }
 import ./problem { LookError, Problem, SetupError }
 import ./settle { Overlap, beats }
@@ -48,7 +49,7 @@ pub type World<Tile: Owned, Thing: Owned> {
 
   // No viewer ever needs more chunks than the limit.
   claim every _, watch in @viewers {
-    is_within_edge(watch.plan) and need_of(watch.plan) <= @chunk_limit
+    is_within_edge(watch.looked) and need_of(watch.looked) <= @chunk_limit
   }
 
   claim every _, watch in @viewers { need_of(watch.prepared) <= @chunk_limit }
@@ -83,9 +84,6 @@ pub type World<Tile: Owned, Thing: Owned> {
 pub type Viewer { world_seed: u64, world_name: Text, number: Int }
 
 pub Viewer is Equal
-
-// How many chunks one call may make.
-pub type Budget = Int where it >= 0
 
 // The name tells this world's viewers from those of other worlds with its seed. It changes nothing
 // that's generated.
@@ -157,7 +155,7 @@ pub fn World.add_viewer(edit self, reads: [Read], margin: Distance = 0) -> Viewe
       and @viewers.get(result) is some(watch)
       and watch.reads == reads
       and watch.margin == margin
-      and watch.plan.is_empty()
+      and watch.looked.is_empty()
       and watch.nearby.is_empty()
       and watch.prepared.is_empty()
   }
@@ -179,7 +177,7 @@ pub fn World.remove_viewer(edit self, viewer: Viewer) fails LookError {
   }
 
   watch = @viewers.swap_remove(viewer) else fail :unknown_viewer
-  @store.let_go(chunks_in(watch.plan))
+  @store.let_go(chunks_in(watch.looked))
   @store.let_go(watch.kept)
 }
 
@@ -193,7 +191,7 @@ pub fn World.look(edit self, viewer: Viewer, area: Area) -> View<Tile, Thing> fa
       and @viewers.get(viewer) is some(after)
       and after.reads == before.reads
       and after.inputs == before.inputs
-      and is_exact(after.plan, @stages.outlines, before.inputs, area)
+      and is_exact(after.looked, @stages.outlines, before.inputs, area)
   }
 
   // Of the other chunks that it held, it keeps just those that its margin or its prepared area has
@@ -213,7 +211,7 @@ pub fn World.look(edit self, viewer: Viewer, area: Area) -> View<Tile, Thing> fa
         ))
       and every id: ChunkId {
         after.holds(id)
-          == (is_planned(after.plan, id) or (before.holds(id) and after.has_use_for(id)))
+          == (is_planned(after.looked, id) or (before.holds(id) and after.has_use_for(id)))
       }
   }
 
@@ -269,7 +267,7 @@ pub fn World.look(edit self, viewer: Viewer, area: Area) -> View<Tile, Thing> fa
     plan_up_to_edge(@stages.outlines, watch.inputs, area.grown(watch.margin))
   }
 
-  if plan != watch.plan or nearby != watch.nearby {
+  if plan != watch.looked or nearby != watch.nearby {
     // A plan that the viewer already has was within the limit, so standing still counts nothing.
     if needs_more_than(plan, @chunk_limit) { fail :too_large(@chunk_limit) }
 
@@ -282,7 +280,7 @@ pub fn World.look(edit self, viewer: Viewer, area: Area) -> View<Tile, Thing> fa
 
   prove if (old self).is_sound() { @stages.are_sound(@store) }
   prove every id: ChunkId {
-    if is_planned(watch.plan, id) { @store.get(id) is not none }
+    if is_planned(watch.looked, id) { @store.get(id) is not none }
   }
 
   view = @stages.view(watch.inputs, area, @store)
@@ -443,121 +441,6 @@ pub fn World.cancel_preparing(edit self, viewer: Viewer) fails LookError {
 // Returns how many chunks are in memory. A layer that settles overlaps has one chunk for the
 // proposals and another for the survivors.
 pub fn World.chunks_loaded(self) -> Int { @store.size() }
-
-// Holds the chunks that are in memory, and as many others as the budget lets it make. Returns
-// those, and then the rest.
-fn hold_on_budget<Tile: Owned, Thing: Owned>(
-  stages: Stages<Tile, Thing>,
-  wanted: [ChunkId],
-  budget: Budget,
-  edit store: Store<Content<Tile, Thing>>,
-  edit chunks_made: Int,
-) -> (List<ChunkId>, List<ChunkId>) fails LookError {
-  spec is_ready = stages.are_sound(old store) and has_sources_first(stages, wanted, old store)
-
-  claim if is_ready { stages.are_sound(store) }
-  claim if fails { fails :chunk_failed(_, _, _) }
-  claim if is_ready and fails {
-    any id in wanted { not stages.can_make(id) }
-  }
-
-  claim every id: ChunkId {
-    store.holds(id) == (old store).holds(id) + if succeeds { result.0.count_of(id) } else { 0 }
-  }
-
-  claim if succeeds {
-    every id: ChunkId {
-      result.0.count_of(id) == (if store.get(id) is none { 0 } else { wanted.count_of(id) })
-        and result.1.count_of(id) == (if store.get(id) is none { wanted.count_of(id) } else { 0 })
-        and result.0.has(id) == (wanted.has(id) and store.get(id) is not none)
-    }
-  }
-
-  claim if every id in wanted { (old store).get(id) is not none } { chunks_made == old chunks_made }
-  claim if succeeds and is_by_stage(wanted) { is_by_stage(result.1) }
-  claim 0 <= chunks_made - old chunks_made <= budget
-  claim if succeeds and not result.1.is_empty() { chunks_made == old chunks_made + budget }
-
-  reached = hold_in_order(stages, wanted, budget, edit store, edit chunks_made)
-  (loaded, missing) = store.hold_loaded(wanted[reached..])
-  prove every id: ChunkId {
-    wanted.count_of(id) == wanted[..reached].count_of(id) + wanted[reached..].count_of(id)
-  }
-
-  prove if not missing.is_empty() { missing.count_of(missing[0]) > 0 }
-  (wanted[..reached] + loaded, missing)
-}
-
-// Holds each chunk, and makes those that are missing, until it comes to one that the budget doesn't
-// cover. Returns how many it held. If one fails, it lets go of them again. The order is fixed by
-// the plan, so the same chunk is the first to fail whatever was loaded before.
-fn hold_in_order<Tile: Owned, Thing: Owned>(
-  stages: Stages<Tile, Thing>,
-  needed: [ChunkId],
-  budget: Budget,
-  edit store: Store<Content<Tile, Thing>>,
-  edit chunks_made: Int,
-) -> Size fails LookError {
-  spec is_ready = stages.are_sound(old store) and has_sources_first(stages, needed, old store)
-
-  claim if is_ready { stages.are_sound(store) }
-  claim if fails { fails :chunk_failed(_, _, _) }
-  claim if is_ready and fails {
-    any id in needed { not stages.can_make(id) }
-  }
-
-  claim every id: ChunkId {
-    store.holds(id)
-      == (old store).holds(id) + if succeeds { needed[..result].count_of(id) } else { 0 }
-  }
-
-  claim Stages.make.calls.size <= budget
-  claim 0 <= chunks_made - old chunks_made <= budget
-  claim if succeeds {
-    result == needed.size
-      or (result < needed.size and budget <= result and chunks_made == old chunks_made + budget)
-  }
-
-  claim if every id in needed { (old store).get(id) is not none } {
-    succeeds and chunks_made == old chunks_made and Stages.make never called
-  }
-
-  var made = 0
-  for at, id in needed {
-    invariant 0 <= made <= min(at, budget) and chunks_made == old chunks_made + made
-    invariant every each: ChunkId {
-      store.holds(each) == (old store).holds(each) + needed[..at].count_of(each)
-    }
-
-    if store.hold(id) { continue }
-    if made == budget { return at }
-    content = stages.make(id, store) catch problem {
-      store.let_go(needed[..at])
-      fail LookError.chunk_failed(stages.all[id.stage].layer, id.position, problem)
-    }
-
-    store.add(id, content)
-    chunks_made += 1
-    made += 1
-  }
-
-  needed.size
-}
-
-// Whether each chunk comes after all those that it's made from, unless they're in memory.
-spec fn has_sources_first<Tile: Owned, Thing: Owned>(
-  stages: Stages<Tile, Thing>,
-  ids: [ChunkId],
-  store: Store<Content<Tile, Thing>>,
-) -> Bool {
-  every at, id in ids {
-    every source: ChunkId {
-      if is_made_from(stages.outlines, id, source) {
-        ids[..at].has(source) or store.get(source) is not none
-      }
-    }
-  }
-}
 
 // This is true of a new world, and every method keeps it true.
 spec fn World.is_sound(self) -> Bool { @stages.are_sound(@store) }

@@ -27,10 +27,10 @@ pub proof fn a_lone_viewer_loads_its_need<Tile: Owned, Thing: Owned>(
   require every other: Viewer { world.viewers.has(other) == (other == viewer) }
   require world.viewers[viewer].margin == 0, world.viewers[viewer].prepared.is_empty()
 
-  claim world.chunks_loaded() == need_of(world.viewers[viewer].plan)
+  claim world.chunks_loaded() == need_of(world.viewers[viewer].looked)
   claim world.chunks_loaded() <= world.chunk_limit
 
-  need_counts_each_once(world.viewers[viewer].plan, world.store.ids())
+  need_counts_each_once(world.viewers[viewer].looked, world.store.ids())
 }
 
 // If an area is ready then so is any part of it, where `look` claims to succeed and make nothing.
