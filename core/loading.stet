@@ -1,13 +1,31 @@
 // Takes hold of the chunks that a viewer wants, and makes those that aren't in memory.
 
 import ./content { Content }
-import ./plan { ChunkId, is_by_stage, is_made_from }
+import ./plan { ChunkId, Plan, chunks_in, has_own_sources, is_by_stage, is_made_from, is_planned }
 import ./problem { LookError }
 import ./stages { Stages }
 import ./store { Store }
 
 // How many chunks one call may make.
 pub type Budget = Int where it >= 0
+
+// Holds each of a plan's chunks, and makes all those that are missing.
+pub fn hold_all<Tile: Owned, Thing: Owned>(
+  stages: Stages<Tile, Thing>,
+  plan: Plan,
+  edit store: Store<Content<Tile, Thing>>,
+  edit chunks_made: Int,
+) fails LookError {
+  claim every id: ChunkId {
+    store.holds(id) == (old store).holds(id) + Int(succeeds and is_planned(plan, id))
+  }
+
+  needed = chunks_in(plan)
+  prove if has_own_sources(plan, stages.outlines) { has_sources_first(stages, needed, store) }
+
+  // A budget that would cover every chunk never runs out.
+  _ = hold_in_order(stages, needed, needed.size, edit store, edit chunks_made)
+}
 
 // Holds the chunks that are in memory, and as many others as the budget lets it make. Returns
 // those, and then the rest.
@@ -56,7 +74,7 @@ pub fn hold_on_budget<Tile: Owned, Thing: Owned>(
 // Holds each chunk, and makes those that are missing, until it comes to one that the budget doesn't
 // cover. Returns how many it held. If one fails, it lets go of them again. The order is fixed by
 // the plan, so the same chunk is the first to fail whatever was loaded before.
-pub fn hold_in_order<Tile: Owned, Thing: Owned>(
+fn hold_in_order<Tile: Owned, Thing: Owned>(
   stages: Stages<Tile, Thing>,
   needed: [ChunkId],
   budget: Budget,

@@ -1,8 +1,10 @@
 // What one viewer reads, and which chunks it holds.
 
-import ./geometry { Distance }
+import ./geometry { Area, Distance }
 import ./layers { Read }
-import ./plan { ChunkId, Input, Plan, chunks_in, has_chunk, is_by_stage, is_planned }
+import ./plan {
+  ChunkId, Input, Outline, Plan, chunks_in, has_chunk, is_by_stage, is_planned, plan_up_to_edge,
+}
 import ./store { Store }
 
 pub data Watch {
@@ -21,6 +23,12 @@ pub data Watch {
   // It has another hold for each item here. A chunk that it both saw and prepared can be here
   // twice.
   kept: List<ChunkId> = [],
+}
+
+// Returns what a look at an area would need if it were grown by the margin, or nothing if there's
+// no margin.
+pub fn Watch.plan_margin(self, stages: [Outline], area: Area) -> Plan {
+  if @margin == 0 { [] } else { plan_up_to_edge(stages, @inputs, area.grown(@margin)) }
 }
 
 // Moves to a plan whose chunks have just been held. Of the rest, it keeps those that have a use.
@@ -82,6 +90,19 @@ pub fn Watch.prepare_for<T: Owned>(edit self, take plan: Plan, edit store: Store
   @kept = store.let_go_unless(@kept, id => has_chunk(@nearby, id) and not has_chunk(plan, id))
   @prepared = plan
   @missing = []
+}
+
+// Notes which chunks of the prepared area have just been held, and which are still missing.
+pub fn Watch.record_progress(edit self, take held: List<ChunkId>, take missing: List<ChunkId>) {
+  claim identical(self, Watch { ..old self, missing: old missing, kept: @kept })
+  claim every id: ChunkId {
+    @holds_on(id) == (old self).holds_on(id) + (old held).count_of(id)
+  }
+
+  claim every id: ChunkId { @kept.has(id) == ((old @kept).has(id) or (old held).has(id)) }
+
+  @kept.append(held)
+  @missing = missing
 }
 
 pub spec fn Watch.holds(self, id: ChunkId) -> Bool { is_planned(@looked, id) or @kept.has(id) }

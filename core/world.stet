@@ -1,6 +1,6 @@
 // Keeps a world's layers, makes the chunks that its viewers need, and releases the rest.
 
-part proofs/world_laws
+part proofs/world_proofs, proofs/world_laws
 
 import ./chunk { Chunk, layer_seed }
 import ./content { Content }
@@ -8,11 +8,11 @@ import ./features { Feature, Placed, outranks }
 import ./geometry { Area, ChunkSize, Distance, Point, steps_to }
 import ./grid { Grid }
 import ./layers { FeatureLayer, Read, TileLayer }
-import ./loading { Budget, has_sources_first, hold_in_order, hold_on_budget }
+import ./loading { Budget, has_sources_first, hold_all, hold_on_budget }
 import ./need { ChunkLimit, a_part_needs_no_more, need_counts_each_once, need_of, needs_more_than }
 import ./plan {
-  ChunkId, Input, Plan, chunks_in, is_by_stage, is_exact, is_exact_up_to_edge, is_planned,
-  is_within_edge, plan_for, plan_up_to_edge, suffices,
+  ChunkId, Plan, chunks_in, has_own_sources, is_by_stage, is_exact, is_exact_up_to_edge, is_part_of,
+  is_planned, is_within_edge, plan_for, suffices,
 }
 import ./problem { LookError, Problem, SetupError }
 import ./settle { Overlap, beats }
@@ -254,33 +254,16 @@ pub fn World.look(edit self, viewer: Viewer, area: Area) -> View<Tile, Thing> fa
 
   edit watch = @viewers.get(viewer) else fail :unknown_viewer
   plan = plan_for(@stages.outlines, watch.inputs, area) else fail :beyond_edge
-  proof if (old self).is_ready(viewer, area) { a_part_needs_no_more(plan, watch.prepared) }
-  prove if (old self).is_ready(viewer, area) {
-    every id: ChunkId {
-      if is_planned(plan, id) { @store.get(id) is not none }
-    }
-  }
-
-  nearby = if watch.margin == 0 {
-    Plan()
-  } else {
-    plan_up_to_edge(@stages.outlines, watch.inputs, area.grown(watch.margin))
-  }
+  nearby = watch.plan_margin(@stages.outlines, area)
+  proof if (old self).is_ready(viewer, area) { (old self).has_loaded_part(viewer, plan) }
 
   if plan != watch.looked or nearby != watch.nearby {
     // A plan that the viewer already has was within the limit, so standing still counts nothing.
     if needs_more_than(plan, @chunk_limit) { fail :too_large(@chunk_limit) }
 
     // The new chunks are held first, so that those in both plans aren't released.
-    needed = chunks_in(plan)
-    prove has_sources_first(@stages, needed, @store)
-    _ = hold_in_order(@stages, needed, needed.size, edit @store, edit @chunks_made)
+    hold_all(@stages, plan, edit @store, edit @chunks_made)
     watch.move_to(plan, nearby, edit @store)
-  }
-
-  prove if (old self).is_sound() { @stages.are_sound(@store) }
-  prove every id: ChunkId {
-    if is_planned(watch.looked, id) { @store.get(id) is not none }
   }
 
   view = @stages.view(watch.inputs, area, @store)
@@ -371,49 +354,13 @@ pub fn World.prepare(edit self, viewer: Viewer, area: Area, budget: Budget) -> I
 
   // Asking again only visits the chunks that were missing, so an area that's ready costs little.
   wanted = if is_new { chunks_in(plan) } else { copy watch.missing }
-  prove is_by_stage(wanted)
-  prove every id: ChunkId { wanted.count_of(id) <= Int(is_planned(plan, id)) }
-
-  prove has_sources_first(@stages, wanted, @store)
-  prove every id in wanted { is_planned(plan, id) }
-  spec before = watch
+  proof sources_come_first(@stages, @store, watch, plan, wanted)
   (held, missing) = hold_on_budget(@stages, wanted, budget, edit @store, edit @chunks_made)
-
-  // Whatever wasn't wanted was held already, so the plan lacks just the chunks that are missing.
-  prove every id: ChunkId {
-    if is_planned(plan, id) { wanted.has(id) or before.holds(id) }
-  }
-
-  prove every id: ChunkId {
-    if before.holds(id) { @store.get(id) is not none }
-  }
-
-  prove every id: ChunkId {
-    if @store.get(id) is none { wanted.count_of(id) == Int(is_planned(plan, id)) }
-  }
-
-  prove every id: ChunkId {
-    missing.count_of(id) == Int(is_planned(plan, id) and @store.get(id) is none)
-  }
-
-  spec filled = @store
+  proof counts_what_is_missing(@store, watch, plan, wanted, missing)
 
   // The earlier area goes last, so that the chunks in both aren't released.
   if is_new { watch.prepare_for(plan, edit @store) }
-  watch.kept.append(held)
-  watch.missing = missing
-
-  // The store's holds changed just as the viewer's did.
-  prove every id: ChunkId {
-    @store.holds(id) - watch.holds_on(id) == (old @store).holds(id) - before.holds_on(id)
-  }
-
-  prove every id: ChunkId {
-    if is_planned(watch.prepared, id) { watch.holds(id) == (filled.get(id) is not none) }
-  }
-
-  prove if not watch.missing.is_empty() { watch.missing.count_of(watch.missing[0]) > 0 }
-  prove watch.is_tidy()
+  watch.record_progress(held, missing)
   watch.missing.size
 }
 
@@ -441,22 +388,3 @@ pub fn World.cancel_preparing(edit self, viewer: Viewer) fails LookError {
 // Returns how many chunks are in memory. A layer that settles overlaps has one chunk for the
 // proposals and another for the survivors.
 pub fn World.chunks_loaded(self) -> Int { @store.size() }
-
-// This is true of a new world, and every method keeps it true.
-spec fn World.is_sound(self) -> Bool { @stages.are_sound(@store) }
-
-// Whether a viewer's prepared area lacks nothing, and has all that a look at this area would need.
-spec fn World.is_ready(self, viewer: Viewer, area: Area) -> Bool {
-  @viewers.get(viewer) is some(watch)
-    and watch.missing.is_empty()
-    and suffices(watch.prepared, @stages.outlines, watch.inputs, area)
-}
-
-// How many holds the viewers have on a chunk.
-spec fn holds_by(viewers: Map<Viewer, Watch>, id: ChunkId) -> Int {
-  claim result >= 0
-  claim (result > 0) == any _, watch in viewers { watch.holds(id) }
-  claim every _, watch in viewers { watch.holds_on(id) <= result }
-
-  viewers.values().sum(watch => watch.holds_on(id))
-}

@@ -41,11 +41,16 @@ pub spec fn suffices(plan: Plan, stages: [Outline], inputs: [Input], area: Area)
     and every id: ChunkId {
       if is_read(stages, inputs, area, id) { is_planned(plan, id) }
     }
-    and every reader: ChunkId {
-      every id: ChunkId {
-        if is_planned(plan, reader) and is_made_from(stages, reader, id) { is_planned(plan, id) }
-      }
+    and has_own_sources(plan, stages)
+}
+
+// Whether a plan has every chunk that its own chunks are made from.
+pub spec fn has_own_sources(plan: Plan, stages: [Outline]) -> Bool {
+  every reader: ChunkId {
+    every id: ChunkId {
+      if is_planned(plan, reader) and is_made_from(stages, reader, id) { is_planned(plan, id) }
     }
+  }
 }
 
 pub spec fn is_part_of(plan: Plan, other: Plan) -> Bool {
