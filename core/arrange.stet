@@ -58,6 +58,9 @@ fn divide(edit spots: [Spot], turn: Side) {
 }
 
 // Whether, along a side's axis, what the areas all share is at least a sixteenth of what they span.
+// The fraction is a compromise, and needn't be exact. A much larger one would miss strips that are
+// stacked a little askew. A much smaller one would take in areas that only meet at one spot, whose
+// ends are far enough apart to be worth dividing by.
 fn are_alike(spots: [Spot], side: Side) -> Bool {
   var span = side.ends(spots[0].area), common = span
   for spot in spots {

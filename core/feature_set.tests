@@ -3,7 +3,7 @@ import ./features { FeatureId }
 
 type Small = Int where -8 <= it <= 8
 
-// A stretched sample has another shape, and so is listed apart from the others.
+// A stretched sample can be a long strip, so that a set has a mix of shapes.
 data Sample { x: (Small, Small), y: (Small, Small), is_stretched: Bool, priority: Small }
 
 fn Sample.placed(self, index: Int) -> Placed<Int> {
