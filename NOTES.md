@@ -28,16 +28,8 @@ None.
 11. Whether a game that builds can be released doesn't hang on the shape of its tile or feature type.
 
 ## Other rules
-- Worlds have two dimensions, with whole-number coordinates and square chunks.
-- Areas include all four bounds. Features that lie side by side, with no tile in common, don't overlap.
-- A feature's anchor needn't be inside its area. Reach and distances are measured from the chunk's sides.
-- Features compete only within their own layer. To keep out of an earlier layer's way, a generator
-  reads it.
-- A layer can read only layers that were added before it, each once, and no two layers share a name.
-- Renaming a layer changes its seeds.
-- With no margin and nothing prepared, stepping back and forth over a seam has chunks made again.
-- A view stays readable after the world has released its chunks.
-- A layer that settles overlaps counts its proposals and its survivors as separate chunks.
+- An area includes all four of its bounds.
+- A feature's anchor needn't be inside its area.
 - A margin that passes the world's edge keeps what a look there would need if the world went on.
 - Preparing makes chunks in the order that a look would, so earlier layers come first.
 - A missing chunk of a prepared area that another viewer then loads isn't held until the next call to

@@ -1,40 +1,28 @@
 #!/bin/sh
-# Releases the README's three examples as a program of its own, which has added this package. Then
-# checks that such a program can compare viewers and key a Map by them.
+# Releases each of the README's three examples as a program of its own, which has added this package,
+# and checks that it prints what the README shows. Then checks that such a program can compare viewers
+# and key a Map by them.
 set -eu
 
 . test/helpers/importer.sh
 start_importer "$package"
 
-# Prints the README's first, second or third block of code.
-example() {
-  awk -v wanted="$1" '/^```/ { fences++; next } fences == 2 * wanted - 1' "$package/README.md"
+# Takes a language and a number, and prints that block of the README.
+block() {
+  awk -v fence="\`\`\`$1" -v wanted="$2" '
+    /^```/ { is_inside = $0 == fence && ++seen == wanted; next }
+    is_inside
+  ' "$package/README.md"
 }
 
-example 1 > src/main.stet
-release
-out/main > ../towns.txt
-diff - ../towns.txt << 'END'
-Town 17 at (6, 20), Town 55 at (17, 17), Town 78 at (16, 6)
-Town 17 at (1000020, -4), Town 26 at (1000006, 17), Town 32 at (1000026, 22), Town 21 at (1000009, 2)
-Town 17 at (6, 20), Town 55 at (17, 17), Town 78 at (16, 6)
-END
-
-{ example 1 | sed '/^fn main/,$d'; example 2; } > src/main.stet
-release
-out/main > ../frames.txt
-diff - ../frames.txt << 'END'
-59 chunks to go
-19 chunks to go
-3 towns at 0
-2 towns at 500
-3 towns at 1000
-END
-
-{ example 1 | sed '/^fn main/,$d'; example 3; } > src/main.stet
-release
-out/main > ../compass.txt
-echo "Town 59 is 4 steps away" | diff - ../compass.txt
+# The later examples replace the first one's main.
+for number in 1 2 3; do
+  if [ "$number" -gt 1 ]; then block stet 1 | sed '/^fn main/,$d'; fi > src/main.stet
+  block stet "$number" >> src/main.stet
+  release
+  out/main > ../printed.txt
+  block text "$number" | diff - ../printed.txt
+done
 
 cat > src/main.stet << 'END'
 import worlds/strata { Viewer, World }
