@@ -16,8 +16,23 @@ pub fn hold_all<Tile: Owned, Thing: Owned>(
   edit store: Store<Content<Tile, Thing>>,
   edit chunks_made: Int,
 ) fails LookError {
+  spec has_sources = stages.are_sound(old store) and has_own_sources(plan, stages.outlines)
+
+  claim if has_sources { stages.are_sound(store) }
+  claim if has_sources {
+    succeeds == every id: ChunkId {
+      if is_planned(plan, id) { stages.can_make(id) }
+    }
+  }
+
   claim every id: ChunkId {
     store.holds(id) == (old store).holds(id) + Int(succeeds and is_planned(plan, id))
+  }
+
+  claim if every id: ChunkId {
+    if is_planned(plan, id) { (old store).get(id) is not none }
+  } {
+    succeeds and chunks_made == old chunks_made and Stages.make never called
   }
 
   needed = chunks_in(plan)
