@@ -80,16 +80,10 @@ pub fn Extents.find(self, among: Area, area: Area, level: Size = 0) -> List<Area
 
   if level >= @levels.size { return [among] }
   near = @find(chunks_under(among, block_size), area, level + 1)
+
+  // A block's bounds take in its cells', so the next level drops none that this one allows.
   prove every cell: Point {
     if @allows(cell, area, level) { @allows(chunk_of(cell, block_size), area, level + 1) }
-  }
-
-  prove every cell: Point {
-    if among.has(cell) and @allows(cell, area, level) {
-      near.any(blocks => blocks.has(chunk_of(cell, block_size)))
-    }
-  } by {
-    prove chunks_under(among, block_size).has(chunk_of(cell, block_size))
   }
 
   var groups = List<Area>()

@@ -36,7 +36,6 @@ pub fn hold_all<Tile: Owned, Thing: Owned>(
   }
 
   needed = chunks_in(plan)
-  prove if has_own_sources(plan, stages.outlines) { has_sources_first(stages, needed, store) }
 
   // A budget that would cover every chunk never runs out.
   _ = hold_in_order(stages, needed, needed.size, edit store, edit chunks_made)

@@ -105,6 +105,7 @@ pub fn Store.let_go_unless(
 
   var kept = List<ChunkId>()
   for done, id in ids {
+    // Each chunk so far has either lost a hold or been kept.
     invariant every each: ChunkId {
       @holds(each) == (old self).holds(each) - ids[..done].count_of(each) + kept.count_of(each)
     }

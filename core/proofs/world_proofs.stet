@@ -84,6 +84,4 @@ proof fn counts_what_is_missing<T: Owned>(
   }
 
   claim missing.is_empty() or (is_planned(plan, missing[0]) and store.get(missing[0]) is none)
-
-  prove if not missing.is_empty() { missing.count_of(missing[0]) > 0 }
 }
